@@ -1,0 +1,101 @@
+// The comet's nucleus, which decides when grains are released and how they set out.
+import json { Json }
+import random
+import ./calendar { Second, seconds_per_day, to_days }
+import ./cloud { Grain }
+import ./geometry { xyz }
+import ./orbit { Motion, Orbit }
+
+type Microns = F64 where 0.01 <= it <= 1e6, "must be 0.01 to 1000000"
+type GrainCount = Int where 1 <= it <= 1_000_000_000
+type Speed = F64 where 0.0 <= it <= 10_000.0, "must be 0 to 10000"
+type Days = F64 where 0.0 <= it <= 100_000.0, "must be 0 to 100000"
+
+pub data Dust {
+  smallest_microns: Microns,
+  largest_microns: Microns,
+  grains_per_day: GrainCount = 2000,  // At 1 AU from the sun.
+  speed_m_s: Speed = 500.0,           // Of a typical 1 micron grain, at 1 AU from the sun.
+  lifetime_days: Days = 60.0,
+} where smallest_microns <= largest_microns, "smallest_microns is above largest_microns"
+
+pub data Outburst { day: Days, grains: GrainCount, speed_m_s: Speed = 1000.0 }
+
+pub Dust is Json
+pub Outburst is Json
+
+pub fn Dust.lifetime(self) -> Second { to_seconds(@lifetime_days) }
+
+// This rounds up, so that an outburst is never early.
+fn to_seconds(days: Days) -> Second {
+  (days * F64(seconds_per_day)).ceil().to_int(0) else panic("Days has a small range")
+}
+
+// The rate of release is taken to be steady for this long. It divides an hour, so the grains are
+// the same however many whole hours pass between calls.
+const tick_seconds = 600
+
+const au_per_day_in_m_s = 149_597_870_700.0 / 86_400.0
+
+pub type Nucleus {
+  orbit: Orbit,
+  dust: Dust,
+  outbursts: List<Outburst>,
+  rng: random.Rng,
+  now: Second = 0,
+  owed: F64 = 0.0,  // The fraction of a grain that's carried into the next tick.
+}
+
+pub fn Nucleus.new(orbit: Orbit, dust: Dust, take outbursts: List<Outburst>, seed: Int) -> Nucleus {
+  Nucleus { orbit, dust, outbursts, rng: random.new(seed) }
+}
+
+// Returns the grains that are released between the previous call's time and `until`.
+pub fn Nucleus.release_until(edit self, until: Second) -> List<Grain> {
+  claim every grain in result { old @now <= grain.released_at < until }
+
+  var grains = List<Grain>()
+  while @now < until {
+    start = @now
+    length = min(tick_seconds, until - start)
+    for _ in 0..@count_due(start, length) {
+      released_at = start + @rng.below(length)
+      grains.push(@launch(released_at, @dust.speed_m_s))
+    }
+
+    for outburst in @outbursts.filter(outburst => 0 <= to_seconds(outburst.day) - start < length) {
+      for _ in 0..outburst.grains {
+        grains.push(@launch(to_seconds(outburst.day), outburst.speed_m_s))
+      }
+    }
+
+    @now = start + length
+  }
+
+  grains
+}
+
+// Ice boils off in proportion to the sunlight on it, and takes the dust along.
+fn Nucleus.count_due(edit self, start: Second, length: Int) -> Int {
+  position = @orbit.motion_on(to_days(start + length / 2)).position
+  due = @owed + F64(@dust.grains_per_day) * to_days(length) / position.length_squared()
+  @owed = due - due.floor()
+  due.floor().to_int() else panic("the comet stays outside the sun")
+}
+
+fn Nucleus.launch(edit self, released_at: Second, speed_m_s: Speed) -> Grain {
+  claim result.released_at == released_at
+
+  comet = @orbit.motion_on(to_days(released_at))
+  distance = comet.position.length()
+
+  // Each doubling of the radius gets as many grains as any other.
+  size_ratio = @dust.largest_microns / @dust.smallest_microns
+  radius_microns = @dust.smallest_microns * size_ratio.pow(@rng.float())
+
+  // Escaping gas throws small grains faster, and blows harder near the sun.
+  speed = speed_m_s / au_per_day_in_m_s / (radius_microns * distance).sqrt()
+  scatter = xyz(@rng.normal(), @rng.normal(), @rng.normal()) * (speed / F64(3).sqrt())
+  start = Motion { ..comet, velocity: comet.velocity + scatter }
+  Grain { released_at, start, radius_microns }
+}
