@@ -1,0 +1,15 @@
+{
+  "name": "Comet Lantern",
+  "nights": 120,
+  "comet": {
+    "perihelion_au": 0.4,
+    "eccentricity": 0.995,
+    "inclination_deg": 35,
+    "ascending_node_deg": 300,
+    "perihelion_argument_deg": 40,
+    "perihelion_day": 55
+  },
+  "planet": { "perihelion_au": 0.983, "eccentricity": 0.017 },
+  "dust": { "smallest_microns": 0.6, "largest_microns": 30 },
+  "outbursts": [{ "day": 62.5, "grains": 20000 }]
+}

@@ -1,0 +1,23 @@
+const lantern: Str = embed "../examples/lantern.json"
+
+fn refusal(good: Str, bad: Str) -> Text {
+  _ = Scene.parse(lantern.replace(good, bad)) catch e { return "{e}" }
+  "accepted"
+}
+
+test "the example is read, with defaults for what it leaves out" {
+  scene = Scene.parse(lantern)
+  expect scene.planet == Orbit { perihelion_au: 0.983, eccentricity: 0.017 }
+  expect scene.outbursts == [Outburst { day: 62.5, grains: 20_000, speed_m_s: 1000.0 }]
+  expect scene.dust.grains_per_day == 2000
+}
+
+test "a mistake is refused, and the message says where it is" {
+  expect refusal("0.4", "0.001") == `"comet.perihelion_au": must be 0.005 to 1000`
+  expect refusal("0.017", "-1") == `"planet.eccentricity": must be 0 to 10`
+  expect refusal("120", "0") == `"nights": must be 1 to 100000`
+  expect refusal("0.6", "31") == `"dust": smallest_microns is above largest_microns`
+  expect refusal("62.5", "120") == "each outburst's day must come before the last night"
+  expect refusal("inclination_deg", "tilt")
+    == `"comet": line 7: the name at column 5 isn't allowed here`
+}

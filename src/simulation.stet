@@ -1,0 +1,50 @@
+// Plays a scene forward in time.
+import ./calendar { Second, to_days }
+import ./cloud { Cloud, Speck }
+import ./gas { GasTail }
+import ./geometry { Vector }
+import ./nucleus { Nucleus }
+import ./scene { Scene }
+
+pub type Simulation { scene: Scene, nucleus: Nucleus, pub readonly cloud: Cloud }
+
+// Where everything is at one moment.
+pub data Snapshot {
+  time: Second,
+  planet: Vector,
+  gas: GasTail,
+  dust: List<Speck>,
+
+  // The light of one day's fresh dust at 1 AU. Brightness is measured against this, so that
+  // following more grains makes a tail smoother, and not brighter or longer.
+  daily_light: F64,
+}
+
+pub fn Snapshot.comet(self) -> Vector { @gas.head }
+
+pub fn Simulation.new(scene: Scene) -> Simulation {
+  Simulation {
+    scene,
+    nucleus: Nucleus(scene.comet, scene.dust, scene.outbursts, scene.seed),
+    cloud: Cloud(scene.dust.lifetime()),
+  }
+}
+
+pub fn Simulation.advance(edit self, time: Second) -> Snapshot {
+  require @cloud.now <= time
+
+  // What's drawn and measured has one speck for each grain that's still tracked.
+  claim @cloud.now == time
+  claim @cloud.released == result.dust.size + @cloud.retired
+
+  fresh = @nucleus.release_until(time)
+  @cloud.advance(time, fresh)
+  day = to_days(time)
+  Snapshot {
+    time,
+    planet: @scene.planet.motion_on(day).position,
+    gas: GasTail(@scene.comet.motion_on(day).position, @scene.gas_tail_au),
+    dust: @cloud.specks(),
+    daily_light: F64(@scene.dust.grains_per_day),
+  }
+}
