@@ -4,7 +4,7 @@
 - The spec doesn't say which tail's length ranks a night. It's whichever looks longer that night,
   and both are printed.
 - The spec doesn't say where a dust tail ends. It ends where the dust beyond is too faint to see,
-  so that a stray grain doesn't lengthen it and an outburst never shortens it.
+  so that a stray grain doesn't lengthen it and more dust never shortens it.
 
 ## Rules that must always hold
 1. The gas tail always points away from the sun.

@@ -6,3 +6,14 @@ pub type Vector = vectors.Vec3<F64>
 pub fn xyz(x: F64, y: F64, z: F64) -> Vector { vectors.vec3(x, y, z) }
 
 pub const sun = xyz(0.0, 0.0, 0.0)
+
+// Returns how far apart two points look from `eye`, from 0 to 180 degrees. It's 0 if either is at
+// the eye.
+pub fn degrees_apart(eye: Vector, a: Vector, b: Vector) -> F64 {
+  if a == eye or b == eye { return 0.0 }
+  (a - eye).cross(b - eye).length().atan2((a - eye).dot(b - eye)).to_degrees()
+}
+
+expect degrees_apart(xyz(1.0, 0.0, 0.0), sun, xyz(0.0, 0.0, 1.0)).is_near(45.0, 1e-12)
+expect degrees_apart(xyz(1.0, 0.0, 0.0), sun, xyz(2.0, 0.0, 0.0)) == 180.0
+expect degrees_apart(xyz(1.0, 1.0, 1.0), sun, xyz(1.0, 1.0, 1.0)) == 0.0

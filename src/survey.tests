@@ -1,0 +1,72 @@
+import ./cloud { Speck }
+import ./gas { GasTail }
+import ./geometry { Vector, xyz }
+import ./nucleus { Dust }
+import ./orbit { Orbit }
+import ./samples { light_lantern }
+
+// The comet is at (1, 0, 0), and its gas tail ends at (2, 0, 0).
+fn seen_from(planet: Vector, dust: List<Speck> = []) -> Sight {
+  gas = GasTail(xyz(1.0, 0.0, 0.0), 1.0)
+  Sight.of(Snapshot { time: 0, planet, gas, dust, daily_light: 10.0 })
+}
+
+fn speck_above_comet(z: F64, light: F64) -> Speck {
+  Speck { position: xyz(1.0, 0.0, z), light, radius_microns: 1.0 }
+}
+
+test "a gas tail looks long from the side, and has no length from its end" {
+  expect seen_from(xyz(1.0, 1.0, 0.0)).gas_tail.is_near(45.0, 1e-9)
+  expect seen_from(xyz(0.5, 0.0, 0.0)) == Sight { to_sun: 180.0, dust_tail: 0.0, gas_tail: 0.0 }
+  expect seen_from(xyz(-1.0, 0.0, 0.0)) == Sight { to_sun: 0.0, dust_tail: 0.0, gas_tail: 0.0 }
+}
+
+test "a dust tail ends where the rest is too faint to see" {
+  planet = xyz(1.0, 1.0, 0.0)
+  stray = speck_above_comet(50.0, 4.0)
+  dust: List<Speck> = [speck_above_comet(1.0, 6.0), stray, speck_above_comet(0.1, each(1.0, 1e6))]
+  expect seen_from(planet, dust).dust_tail.is_near(45.0, 1e-9)
+  expect seen_from(planet, [stray]).dust_tail == 0.0
+}
+
+// Returns the angle between a triangle's sides a and b, by the law of cosines.
+fn corner(a: F64, b: F64, opposite: F64) -> F64 {
+  ((a * a + b * b - opposite * opposite) / (2.0 * a * b)).acos().to_degrees()
+}
+
+// Returns the distance between points at 1 AU and at `radius`, which are `angle` apart at the sun.
+fn gap(radius: F64, angle: F64) -> F64 {
+  (1.0 + radius * radius - 2.0 * radius * angle.cos()).sqrt()
+}
+
+test "with two circular orbits, every night matches school trigonometry" {
+  radius: F64 = each(0.5, 2.0)
+  survey = Survey.of(Scene {
+    nights: 400,
+    comet: Orbit { perihelion_au: radius, eccentricity: 0.0 },
+    planet: Orbit { perihelion_au: 1.0, eccentricity: 0.0 },
+    dust: Dust { smallest_microns: 1.0, largest_microns: 1.0, grains_per_day: 1 },
+  })
+
+  length = 0.5 / (1.0 + radius * radius)
+  for index, night in survey.nights {
+    angle = (360.0 * F64(index + 1) / 365.256898 * (1.0 - radius.pow(-1.5))).to_radians()
+    to_head = gap(radius, angle)
+    expect night.number == index + 1
+    expect night.sight.to_sun.is_near(corner(to_head, 1.0, radius), 1e-4)
+    expect night.sight.gas_tail.is_near(corner(to_head, gap(radius + length, angle), length), 1e-4)
+  }
+}
+
+fn dust_tail_on_night_60(dust: Dust) -> F64 {
+  var simulation = Simulation(Scene { ..light_lantern(), dust })
+  Sight.of(simulation.advance(60 * 86_400)).dust_tail
+}
+
+test "finer dust makes a longer tail, but more grains don't" {
+  fine = Dust { smallest_microns: 1.0, largest_microns: 2.0, grains_per_day: 100 }
+  length = dust_tail_on_night_60(fine)
+  coarse = Dust { ..fine, smallest_microns: 100.0, largest_microns: 200.0 }
+  expect dust_tail_on_night_60(coarse) < length / 10.0
+  expect dust_tail_on_night_60(Dust { ..fine, grains_per_day: 400 }).is_near(length, length / 20.0)
+}
