@@ -7,9 +7,11 @@ pub fn xyz(x: F64, y: F64, z: F64) -> Vector { vectors.vec3(x, y, z) }
 
 pub const sun = xyz(0.0, 0.0, 0.0)
 
-// Returns how far apart two points look from `eye`, from 0 to 180 degrees. It's 0 if either is at
-// the eye.
-pub fn degrees_apart(eye: Vector, a: Vector, b: Vector) -> F64 {
+// An angle in the sky.
+pub type Degrees = F64 where 0.0 <= it <= 180.0, "must be 0 to 180"
+
+// Returns how far apart two points look from `eye`. It's 0 if either is at the eye.
+pub fn degrees_apart(eye: Vector, a: Vector, b: Vector) -> Degrees {
   if a == eye or b == eye { return 0.0 }
   (a - eye).cross(b - eye).length().atan2((a - eye).dot(b - eye)).to_degrees()
 }

@@ -1,12 +1,12 @@
 // Measures how the comet looks from the planet on each night.
 import parallel
 import ./calendar { seconds_per_day }
-import ./geometry { degrees_apart, sun }
+import ./geometry { Degrees, degrees_apart, sun }
 import ./scene { NightNumber, Scene }
 import ./simulation { Simulation, Snapshot }
 
-// These are angles in the planet's sky, in degrees, from the comet's head.
-pub data Sight { to_sun: F64, dust_tail: F64, gas_tail: F64 }
+// These are angles in the planet's sky, from the comet's head.
+pub data Sight { to_sun: Degrees, dust_tail: Degrees, gas_tail: Degrees }
 
 pub data Night { number: NightNumber, sight: Sight }
 
@@ -39,11 +39,11 @@ pub fn Sight.of(snapshot: Snapshot) -> Sight {
   }
 }
 
-pub fn Sight.longer_tail(self) -> F64 { max(@dust_tail, @gas_tail) }
+pub fn Sight.longer_tail(self) -> Degrees { max(@dust_tail, @gas_tail) }
 
 // Dust thins out and has no tip. The tail ends where all the dust beyond it sheds less light than
 // one day's fresh dust does at 1 AU, so a comet that's fainter than that has no dust tail.
-fn dust_tail_degrees(snapshot: Snapshot) -> F64 {
+fn dust_tail_degrees(snapshot: Snapshot) -> Degrees {
   var specks = parallel.map(snapshot.dust, speck => {
     (degrees_apart(snapshot.planet, snapshot.comet(), speck.position), speck.light)
   })

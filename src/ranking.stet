@@ -1,0 +1,35 @@
+// Picks the nights to recommend.
+import ./geometry { Degrees }
+import ./survey { Night, Sight }
+
+// A comet that's exactly at the glare angle counts as within it.
+pub fn is_in_glare(sight: Sight, glare: Degrees) -> Bool { sight.to_sun <= glare }
+
+// Returns at most `count` nights, the best first. Nights that tie keep their order.
+pub fn best_nights(nights: [Night], glare: Degrees, count: Size) -> List<Night> {
+  // A night is never recommended when the comet lies within the glare angle of the sun.
+  claim every night in result { night.sight.to_sun > glare and nights.has(night) }
+
+  // The list is only cut short by the glare.
+  claim result.size == min(count, nights.count(night => night.sight.to_sun > glare))
+
+  // The longest tail comes first.
+  claim every place in 1..result.size { is_as_long(result[place - 1].sight, result[place].sight) }
+
+  // No night that's clear of the glare is passed over for a worse one.
+  claim every night in nights {
+    if night.sight.to_sun > glare and not result.has(night) {
+      every chosen in result { is_as_long(chosen.sight, night.sight) }
+    }
+  }
+
+  var clear = nights.filter(night => not is_in_glare(night.sight, glare))
+  clear.sort_by(night => -night.sight.longer_tail())
+  clear.first_items(count)
+}
+
+// One of the first sight's tails is at least as long as both of the second's.
+pub spec fn is_as_long(a: Sight, b: Sight) -> Bool {
+  (a.dust_tail >= b.dust_tail and a.dust_tail >= b.gas_tail)
+    or (a.gas_tail >= b.dust_tail and a.gas_tail >= b.gas_tail)
+}
