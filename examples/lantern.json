@@ -5,8 +5,8 @@
     "perihelion_au": 0.4,
     "eccentricity": 0.995,
     "inclination_deg": 35,
-    "ascending_node_deg": 300,
-    "perihelion_argument_deg": 40,
+    "ascending_node_deg": 30,
+    "perihelion_argument_deg": 5,
     "perihelion_day": 55
   },
   "planet": { "perihelion_au": 0.983, "eccentricity": 0.017 },

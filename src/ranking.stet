@@ -2,11 +2,13 @@
 import ./geometry { Degrees }
 import ./survey { Night, Sight }
 
+pub type Count = Int where it >= 1
+
 // A comet that's exactly at the glare angle counts as within it.
 pub fn is_in_glare(sight: Sight, glare: Degrees) -> Bool { sight.to_sun <= glare }
 
 // Returns at most `count` nights, the best first. Nights that tie keep their order.
-pub fn best_nights(nights: [Night], glare: Degrees, count: Size) -> List<Night> {
+pub fn best_nights(nights: [Night], glare: Degrees, count: Count) -> List<Night> {
   // A night is never recommended when the comet lies within the glare angle of the sun.
   claim every night in result { night.sight.to_sun > glare and nights.has(night) }
 

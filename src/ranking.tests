@@ -6,7 +6,7 @@ const week: List<Night> = [
   Night { number: 5, sight: Sight { to_sun: 180.0, dust_tail: 5.0, gas_tail: 5.0 } },
 ]
 
-fn picks(glare: Degrees, count: Size) -> List<Int> {
+fn picks(glare: Degrees, count: Count) -> List<Int> {
   best_nights(week, glare, count).map(night => Int(night.number))
 }
 
