@@ -1,0 +1,113 @@
+// A picture that gathers light, as film does. Everything that's drawn adds to what's there, and
+// whatever falls outside the picture is lost.
+import vectors
+
+// Amounts of red, green and blue light, with no upper limit. 1 is about three quarters white.
+pub type Light = vectors.Vec3<F64>
+
+// In pixels from the center of the top left pixel, with y going down.
+pub type Point = vectors.Vec2<F64>
+
+pub type Side = Int where 1 <= it <= 16_384
+
+pub fn rgb(red: F64, green: F64, blue: F64) -> Light { vectors.vec3(red, green, blue) }
+pub fn xy(x: F64, y: F64) -> Point { vectors.vec2(x, y) }
+
+pub const black = rgb(0.0, 0.0, 0.0)
+
+pub type Canvas { pub readonly width: Side, pub readonly height: Side, pixels: List<Light> }
+
+pub fn Canvas.new(width: Side, height: Side) -> Canvas {
+  Canvas { width, height, pixels: List.filled(width * height, black) }
+}
+
+pub fn Canvas.at(self, x: Int, y: Int) -> Light { @pixels[y * @width + x] }
+
+pub fn Canvas.add(edit self, x: Int, y: Int, light: Light) {
+  if 0 <= x < @width and 0 <= y < @height { @pixels[y * @width + x] += light }
+}
+
+// Adds `light_at(x, y)` to every pixel.
+pub fn Canvas.wash(edit self, light_at: fn(Int, Int) -> Light) {
+  width = @width
+  @pixels.parallel_chunks(width, (start, edit row) => {
+    for x in 0..row.size { row[x] += light_at(x, start / width) }
+  })
+}
+
+// Shares the light among the four pixels around `point`, so that a moving dot doesn't flicker.
+pub fn Canvas.dot(edit self, point: Point, light: Light) {
+  x = point.x.floor().to_int(-1, @width) else return
+  y = point.y.floor().to_int(-1, @height) else return
+  right = point.x - F64(x)
+  down = point.y - F64(y)
+  @add(x, y, light * ((1.0 - right) * (1.0 - down)))
+  @add(x + 1, y, light * (right * (1.0 - down)))
+  @add(x, y + 1, light * ((1.0 - right) * down))
+  @add(x + 1, y + 1, light * (right * down))
+}
+
+// Draws a soft round spot: a bell curve that's `peak` at its center.
+pub fn Canvas.glow(edit self, center: Point, radius: F64, peak: Light) {
+  require radius > 0.0
+
+  (left, columns) = bell_curve(center.x, radius, @width)
+  (top, rows) = bell_curve(center.y, radius, @height)
+  for y, row_weight in rows {
+    for x, column_weight in columns { @add(left + x, top + y, peak * (row_weight * column_weight)) }
+  }
+}
+
+// Returns the first of `size` pixels that the curve reaches, and its heights from there on.
+fn bell_curve(center: F64, radius: F64, size: Side) -> (Int, List<F64>) {
+  first = (center - 4.5 * radius).to_int_clamped(0, size)
+  end = (center + 4.5 * radius + 1.0).to_int_clamped(first, size)
+  (
+    first,
+    List.filled_by(end - first, i => (-0.5 * ((F64(first + i) - center) / radius).powi(2)).exp()),
+  )
+}
+
+// Spreads each pixel's light over a bell curve.
+pub fn Canvas.blurred(self, radius: F64) -> Canvas {
+  require radius > 0.0
+
+  reach = (3.0 * radius).ceil().to_int_clamped(0, max(@width, @height))
+  curve = List.filled_by(2 * reach + 1, i => (-0.5 * (F64(i - reach) / radius).powi(2)).exp())
+  scale = 1.0 / curve.sum()
+  var across = Canvas(@width, @height), both_ways = Canvas(@width, @height)
+  across.wash((x, y) => {
+    var total = black
+    for from in max(x - reach, 0)..min(x + reach + 1, @width) {
+      total += @at(from, y) * curve[from - x + reach]
+    }
+
+    total * scale
+  })
+
+  both_ways.wash((x, y) => {
+    var total = black
+    for from in max(y - reach, 0)..min(y + reach + 1, @height) {
+      total += across.at(x, from) * curve[from - y + reach]
+    }
+
+    total * scale
+  })
+
+  both_ways
+}
+
+// Returns the picture as a binary PPM file.
+pub fn Canvas.ppm(self) -> List<u8> {
+  var file = "P6\n{@width} {@height}\n255\n".into_bytes()
+  for pixel in @pixels {
+    file.extend([develop(pixel.x), develop(pixel.y), develop(pixel.z)])
+  }
+
+  file
+}
+
+// This levels off toward white, so that a bright head and a faint tail show in one picture.
+fn develop(light: F64) -> u8 {
+  u8((255.0 * (light / (light + 0.75)).sqrt()).round().to_int_clamped(0, 255))
+}
