@@ -1,0 +1,65 @@
+// Where a point in space falls in a picture.
+import ./canvas { Point, Side, xy }
+import ./geometry { Vector, xyz }
+
+pub data Screen { width: Side, height: Side }
+
+// Marks and letters are sized in this unit, so that a picture looks alike at any size.
+pub fn Screen.unit(self) -> F64 { @short_side() / 540.0 }
+
+fn Screen.short_side(self) -> F64 { F64(min(@width, @height)) }
+
+// A map's scale is in pixels per AU. A fisheye's is in pixels per radian, at its center.
+type Lens = map | fisheye
+
+pub type Camera {
+  pub readonly screen: Screen,
+  pub readonly scale: F64,
+  lens: Lens,
+  eye: Vector,
+  forward: Vector,
+  right: Vector,
+}
+
+// `pixels_per_au` says how large things look there.
+pub data Spot { at: Point, pixels_per_au: F64 }
+
+const north = xyz(0.0, 0.0, 1.0)
+const along_x = xyz(1.0, 0.0, 0.0)
+
+// Looks down on `center` from the north. The picture's shorter side covers `span` AU.
+pub fn Camera.above(screen: Screen, center: Vector, span: F64) -> Camera {
+  scale = screen.short_side() / span
+  Camera { screen, scale, lens: :map, eye: center, forward: north * -1.0, right: along_x }
+}
+
+// Looks along a unit vector with north up. The picture's shorter side covers `field` degrees. The
+// projection is stereographic, which keeps shapes true even when a tail crosses half the sky.
+pub fn Camera.sky(screen: Screen, eye: Vector, forward: Vector, field: F64) -> Camera {
+  scale = screen.short_side() / (4.0 * (field.to_radians() / 4.0).tan())
+  right = forward.cross(north).normalize() else along_x  // At a pole, any way can be up.
+  Camera { screen, scale, lens: :fisheye, eye, forward, right }
+}
+
+// A grain stands for a puff of dust about this wide, so it grows no larger as it comes nearer.
+const nearest_au = 0.03
+
+// Returns none for a point that's at the eye, or straight behind it.
+pub fn Camera.project(self, point: Vector) -> Spot? {
+  offset = point - @eye
+  match @lens {
+    :map => Spot { at: @pixel(offset * @scale), pixels_per_au: @scale }
+    :fisheye => {
+      direction = try offset.normalize()
+      ahead = 1.0 + direction.dot(@forward)
+      if ahead < 1e-6 { return none }
+      zoom = @scale * 2.0 / ahead
+      Spot { at: @pixel(direction * zoom), pixels_per_au: zoom / max(offset.length(), nearest_au) }
+    }
+  }
+}
+
+fn Camera.pixel(self, offset: Vector) -> Point {
+  middle = xy(F64(@screen.width - 1), F64(@screen.height - 1)) * 0.5
+  middle + xy(offset.dot(@right), offset.dot(@forward.cross(@right)))
+}

@@ -1,0 +1,25 @@
+const screen = Screen { width: 200, height: 100 }
+
+fn Camera.shows(self, point: Vector, x: F64, y: F64) -> Bool {
+  @project(point) is some(spot) and (spot.at - xy(x, y)).length() < 1e-9
+}
+
+test "from above, x goes right and y goes up" {
+  camera = Camera.above(screen, xyz(1.0, 0.0, 0.0), 4.0)
+  expect camera.shows(xyz(1.0, 0.0, 7.0), 99.5, 49.5)
+  expect camera.shows(xyz(2.0, 2.0, 0.0), 124.5, -0.5)
+}
+
+test "the sky has north up, fills the field, and isn't mirrored" {
+  eye = xyz(5.0, 0.0, 0.0)
+  camera = Camera.sky(screen, eye, along_x, 90.0)
+  expect camera.shows(xyz(9.0, 0.0, 0.0), 99.5, 49.5)
+  expect camera.shows(xyz(6.0, 0.0, 1.0), 99.5, -0.5)
+  expect camera.shows(xyz(6.0, 1.0, 0.0), 49.5, 49.5)
+  expect camera.project(eye) is none
+  expect camera.project(xyz(4.0, 0.0, 0.0)) is none
+}
+
+test "a camera can look straight at a pole" {
+  expect Camera.sky(screen, north, north, 90.0).shows(xyz(1.0, 0.0, 2.0), 149.5, 49.5)
+}

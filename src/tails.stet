@@ -1,0 +1,64 @@
+// Paints the comet and its two tails, for any camera.
+import ./calendar { to_days }
+import ./camera { Camera }
+import ./canvas { Canvas, Light, rgb }
+import ./simulation { Snapshot }
+
+const fine_dust = rgb(1.0, 0.85, 0.62)
+const coarse_dust = rgb(1.0, 0.5, 0.18)
+const gas_blue = rgb(0.06, 0.3, 1.0)
+
+// The brightness of one day's dust when it's spread over a square AU.
+const dust_exposure = 0.0005
+
+pub fn paint_comet(edit canvas: Canvas, camera: Camera, snapshot: Snapshot) {
+  paint_dust(edit canvas, camera, snapshot)
+  paint_gas(edit canvas, camera, snapshot)
+
+  head = camera.project(snapshot.comet()) else return
+  unit = camera.screen.unit()
+  canvas.glow(head.at, 4.5 * unit, rgb(0.25, 0.8, 0.55) * activity(snapshot))
+  canvas.glow(head.at, 1.3 * unit, rgb(6.0, 6.0, 6.0))
+}
+
+// How strongly the gas shines, from 1 at the sun toward 0 far from it.
+fn activity(snapshot: Snapshot) -> F64 { 1.0 / (1.0 + snapshot.comet().length_squared()) }
+
+fn dust_color(radius_microns: F64) -> Light {
+  fine_dust.mix(coarse_dust, (radius_microns.log10() / 1.5).clamp(0.0, 1.0))
+}
+
+fn paint_dust(edit canvas: Canvas, camera: Camera, snapshot: Snapshot) {
+  var grains = Canvas(canvas.width, canvas.height)
+  for speck in snapshot.dust {
+    spot = camera.project(speck.position) else continue
+    brightness = dust_exposure * speck.light / snapshot.daily_light * spot.pixels_per_au.powi(2)
+    grains.dot(spot.at, dust_color(speck.radius_microns) * brightness)
+  }
+
+  // Most of the light is spread into a haze. The rest lets single grains be seen drifting.
+  haze = grains.blurred(3.5 * camera.screen.unit())
+  sparkle = grains.blurred(0.6 * camera.screen.unit())
+  canvas.wash((x, y) => haze.at(x, y).mix(sparkle.at(x, y), 0.2))
+}
+
+// The gas is a row of glows that widen and fade toward the tip, with knots that stream outward.
+fn paint_gas(edit canvas: Canvas, camera: Camera, snapshot: Snapshot) {
+  unit = camera.screen.unit()
+  var along = 0.0
+  while along < 1.0 {
+    width = 0.004 + 0.016 * along  // Like `along`, this is a fraction of the tail's length.
+    if camera.project(snapshot.gas.point(along)) is some(spot) {
+      knots = 1.0 + 0.3 * (24.0 * along.sqrt() - 1.2 * to_days(snapshot.time)).sin()
+      true_radius = width * snapshot.gas.length() * spot.pixels_per_au
+
+      // A tail that's thinner than a pixel is drawn wider, and fainter to match.
+      radius = max(true_radius, 0.7 * unit)
+      light = gas_blue * (activity(snapshot) * (1.0 - along).powi(2) * knots * true_radius / radius)
+      canvas.glow(spot.at, radius, light * 1.2)
+      canvas.glow(spot.at, 2.5 * radius, light * 0.04)
+    }
+
+    along += width
+  }
+}
