@@ -47,6 +47,17 @@ pub fn Canvas.dot(edit self, point: Point, light: Light) {
   @add(x + 1, y + 1, light * (right * down))
 }
 
+pub fn Canvas.line(edit self, from: Point, to: Point, light: Light) {
+  // It takes a step for each row or column that it crosses inside the picture.
+  axis = (to - from).dominant_axis()
+  (start, end) = (from.component(axis), to.component(axis))
+  size = if axis == 0 { @width } else { @height }
+  first = min(start, end).ceil().to_int_clamped(0, size)
+  for step in first..max(start, end).ceil().to_int_clamped(0, size) {
+    @dot(from.mix(to, (F64(step) - start) / (end - start)), light)
+  }
+}
+
 // Draws a soft round spot: a bell curve that's `peak` at its center.
 pub fn Canvas.glow(edit self, center: Point, radius: F64, peak: Light) {
   require radius > 0.0

@@ -30,3 +30,9 @@ test "a blur keeps a dot's light, and gives it the shape of a glow" {
   expect blurred.total_red().is_near(1.0, 1e-12)
   expect blurred.at(12, 11).x.is_near(glow.at(12, 11).x, 1e-12)
 }
+
+test "a line from far outside lights just the pixels that it crosses" {
+  var canvas = Canvas(2, 3)
+  canvas.line(xy(1.0, 1048576.0), xy(1.0, -1048576.0), red)
+  expect canvas.pixels == [black, red, black, red, black, red]
+}

@@ -2,7 +2,7 @@
 import ./canvas { Canvas, Light }
 
 const glyph_width = 5
-const glyph_height = 7
+pub const glyph_height = 7
 
 // How far one character is from the next, in dots.
 const advance = glyph_width + 1

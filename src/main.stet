@@ -1,26 +1,39 @@
 import cli
 import io
 import json
+import ./camera { Screen }
+import ./canvas { Side }
+import ./frames
 import ./geometry { Degrees }
 import ./ranking { Count, best_nights }
 import ./report { report }
 import ./scene { Scene }
 import ./survey { Survey }
 
-// Ranks the nights when a comet's tails look longest.
+// Animates a comet's dust and gas tails, and ranks the nights when they look longest.
 data Options {
-  scene: cli.File,        // a JSON file that describes the comet and the planet
-  glare: Degrees = 15.0,  // never recommend a night with the comet this near the sun
-  top: Count = 10,        // how many nights to list
+  scene: cli.File,           // a JSON file that describes the comet and the planet
+  glare: Degrees = 15.0,     // never recommend a night with the comet this near the sun
+  top: Count = 10,           // how many nights to list
+  out: cli.File?,            // write PPM frames to this folder
+  hours: frames.Hours = 24,  // the time between frames
+  width: Side = 960,         // of a frame, in pixels
+  height: Side = 540,        // of a frame, in pixels
 }
 
-Options is cli.Cli { scene as "SCENE", glare as "--glare DEGREES" }
+Options is cli.Cli {
+  scene as "SCENE", glare as "--glare DEGREES", out as "-o --out FOLDER"
+}
 
 fn run(options: Options) {
   scene = Scene.parse(io.read(options.scene.path()))
   survey = Survey.of(scene)
   best = best_nights(survey.nights, options.glare, options.top)
   Console.print(report(survey, best, options.glare))
+  if options.out is some(folder) {
+    screen = Screen { width: options.width, height: options.height }
+    frames.save_all(folder.path(), scene, screen, options.hours)
+  }
 }
 
 fn main() -> u8 {

@@ -1,5 +1,5 @@
 // These tests run the real main on a simulated machine.
-import server/scenarios { CommandResult, run_command, write_file }
+import server/scenarios { CommandResult, read_file_bytes, run_command, write_file }
 import ./samples { light_lantern, light_lantern_json }
 
 fn with_tool(steps: fn()) {
@@ -48,5 +48,24 @@ test "a mistake gets a message and an exit code" with scenarios {
     write_file("empty.json", `{}`)
     expect run_command("empty.json")
       == CommandResult { exit_code: 2, stderr: "comet: in the scene: \"nights\": is needed\n" }
+  })
+}
+
+test "frames are saved from the start of the show to its last night" with scenarios {
+  with_tool(() => {
+    drawing = run_command("scene.json -o show/frames --hours 1440 --width 32 --height 18")
+    expect drawing == run_command("scene.json")
+    for frame in ["0000", "0001", "0002"] {
+      expect read_file_bytes("show/frames/above-{frame}.ppm") is some(file)
+        and file.strip_prefix("P6\n32 18\n255\n")?.size == 32 * 18 * 3
+    }
+
+    expect read_file_bytes("show/frames/above-0003.ppm") is none
+  })
+}
+
+test "frames that can't be saved fail the command" with scenarios {
+  with_tool(() => {
+    expect run_command("scene.json -o scene.json").exit_code == 1
   })
 }

@@ -26,6 +26,12 @@ pub Outburst is Json
 
 pub fn Dust.lifetime(self) -> Second { to_seconds(@lifetime_days) }
 
+// Returns the radius that this fraction of the grains are under. Each doubling of the radius has as
+// many grains as any other.
+pub fn Dust.radius_above(self, fraction: F64) -> F64 {
+  @smallest_microns * (@largest_microns / @smallest_microns).pow(fraction)
+}
+
 // This rounds up, so that an outburst is never early.
 fn to_seconds(days: Days) -> Second {
   (days * F64(seconds_per_day)).ceil().to_int(0) else panic("Days has a small range")
@@ -88,10 +94,7 @@ fn Nucleus.launch(edit self, released_at: Second, speed_m_s: Speed) -> Grain {
 
   comet = @orbit.motion_on(to_days(released_at))
   distance = comet.position.length()
-
-  // Each doubling of the radius gets as many grains as any other.
-  size_ratio = @dust.largest_microns / @dust.smallest_microns
-  radius_microns = @dust.smallest_microns * size_ratio.pow(@rng.float())
+  radius_microns = @dust.radius_above(@rng.float())
 
   // Escaping gas throws small grains faster, and blows harder near the sun.
   speed = speed_m_s / au_per_day_in_m_s / (radius_microns * distance).sqrt()

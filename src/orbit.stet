@@ -37,6 +37,17 @@ pub fn Orbit.motion_on(self, day: F64) -> Motion {
   at_perihelion.after(day - @perihelion_day, sun_gravity)
 }
 
+// Returns points along the orbit, for drawing it. An open orbit is followed nearly to its
+// asymptotes.
+pub fn Orbit.outline(self) -> List<Vector> {
+  limit = 0.999999 * (-1.0 / max(@eccentricity, 1.0)).acos()
+  List.filled_by(721, step => {
+    anomaly = limit * (F64(step) / 720.0 * tau / 2.0).cos()  // The steps are finest far out.
+    distance = @perihelion_au * (1.0 + @eccentricity) / (1.0 + @eccentricity * anomaly.cos())
+    @direction(anomaly) * distance
+  })
+}
+
 // Returns the unit vector in the orbit's plane that's `anomaly` radians past perihelion.
 fn Orbit.direction(self, anomaly: F64) -> Vector {
   node = @ascending_node_deg.to_radians()

@@ -75,3 +75,14 @@ test "the most extreme orbits are solved" {
 
   expect_on_orbit(orbit, each(-1e6, -0.1, 5e-324, 1e-9, 777.0, 1.1e6))
 }
+
+test "a body stays on the outline that's drawn for it" {
+  orbit = Orbit {
+    perihelion_au: 0.5,
+    eccentricity: each(0.0, 0.5, 1.0, 2.0),
+    inclination_deg: 20.0,
+  }
+
+  position = orbit.motion_on(each(-60.0, 0.0, 25.0)).position
+  expect orbit.outline().any(point => (point - position).length() < 0.02)
+}

@@ -4,12 +4,12 @@ import ./camera { Camera }
 import ./canvas { Canvas, Light, rgb }
 import ./simulation { Snapshot }
 
-const fine_dust = rgb(1.0, 0.85, 0.62)
+const fine_dust = rgb(1.0, 0.8, 0.5)
 const coarse_dust = rgb(1.0, 0.5, 0.18)
 const gas_blue = rgb(0.06, 0.3, 1.0)
 
 // The brightness of one day's dust when it's spread over a square AU.
-const dust_exposure = 0.0005
+const dust_exposure = 0.0004
 
 pub fn paint_comet(edit canvas: Canvas, camera: Camera, snapshot: Snapshot) {
   paint_dust(edit canvas, camera, snapshot)
@@ -28,18 +28,24 @@ fn dust_color(radius_microns: F64) -> Light {
   fine_dust.mix(coarse_dust, (radius_microns.log10() / 1.5).clamp(0.0, 1.0))
 }
 
+// Part of each grain's light is spread into a haze, and the rest lets it be seen drifting. Near the
+// head there's no haze, since so much light would swell into a blob.
 fn paint_dust(edit canvas: Canvas, camera: Camera, snapshot: Snapshot) {
-  var grains = Canvas(canvas.width, canvas.height)
+  unit = camera.screen.unit()
+  var soft = Canvas(canvas.width, canvas.height), sharp = Canvas(canvas.width, canvas.height)
   for speck in snapshot.dust {
     spot = camera.project(speck.position) else continue
     brightness = dust_exposure * speck.light / snapshot.daily_light * spot.pixels_per_au.powi(2)
-    grains.dot(spot.at, dust_color(speck.radius_microns) * brightness)
+    light = dust_color(speck.radius_microns) * brightness
+    from_head = (speck.position - snapshot.comet()).length() * spot.pixels_per_au
+    haziness = min((from_head / (90.0 * unit)).powi(2), 0.55)
+    soft.dot(spot.at, light * haziness)
+    sharp.dot(spot.at, light * (1.0 - haziness))
   }
 
-  // Most of the light is spread into a haze. The rest lets single grains be seen drifting.
-  haze = grains.blurred(3.5 * camera.screen.unit())
-  sparkle = grains.blurred(0.6 * camera.screen.unit())
-  canvas.wash((x, y) => haze.at(x, y).mix(sparkle.at(x, y), 0.2))
+  haze = soft.blurred(3.5 * unit)
+  grains = sharp.blurred(0.7 * unit)
+  canvas.wash((x, y) => haze.at(x, y) + grains.at(x, y))
 }
 
 // The gas is a row of glows that widen and fade toward the tip, with knots that stream outward.

@@ -1,0 +1,44 @@
+// The words on a frame.
+import ./calendar { Second, seconds_per_day, seconds_per_hour }
+import ./canvas { Canvas, Light, Point, rgb }
+import ./font
+
+pub const plain_ink = rgb(0.8, 0.85, 1.0)
+pub const faint_ink = rgb(0.12, 0.14, 0.2)
+
+pub type Corner = top_left | top_right | bottom_left | bottom_right
+
+// The size of one of a letter's dots, in pixels. It leaves room for 70 characters on a line.
+fn dot_size(canvas: Canvas) -> Int { max(min(canvas.width / 440, canvas.height / 250), 1) }
+
+pub fn caption(edit canvas: Canvas, corner: Corner, text: Str, ink: Light = plain_ink) {
+  dot = dot_size(canvas)
+  margin = 8 * dot
+  right = canvas.width - margin - font.text_width(text, dot)
+  bottom = canvas.height - margin - font.glyph_height * dot
+  (x, y) = match corner {
+    :top_left => (margin, margin)
+    :top_right => (right, margin)
+    :bottom_left => (margin, bottom)
+    :bottom_right => (right, bottom)
+  }
+
+  font.write(edit canvas, text, x, y, dot, ink)
+}
+
+// Writes a name below a point, if that's in the picture.
+pub fn label(edit canvas: Canvas, point: Point, name: Str) {
+  x = point.x.round().to_int(0, canvas.width) else return
+  y = point.y.round().to_int(0, canvas.height) else return
+  dot = dot_size(canvas)
+  font.write(edit canvas, name, x - font.text_width(name, dot) / 2, y + 9 * dot, dot, faint_ink)
+}
+
+pub fn title(name: Str, time: Second) -> Text {
+  night = "{name}, night {time / seconds_per_day}"
+  hours = time % seconds_per_day / seconds_per_hour
+  if hours == 0 { night } else { "{night} +{hours}h" }
+}
+
+expect title("Ada", 172_800) == "Ada, night 2"
+expect title("Ada", 194_400) == "Ada, night 2 +6h"
