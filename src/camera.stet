@@ -8,6 +8,7 @@ pub data Screen { width: Side, height: Side }
 pub fn Screen.unit(self) -> F64 { @short_side() / 540.0 }
 
 fn Screen.short_side(self) -> F64 { F64(min(@width, @height)) }
+fn Screen.middle(self) -> Point { xy(F64(@width - 1), F64(@height - 1)) * 0.5 }
 
 // A map's scale is in pixels per AU. A fisheye's is in pixels per radian, at its center.
 type Lens = map | fisheye
@@ -59,7 +60,18 @@ pub fn Camera.project(self, point: Vector) -> Spot? {
   }
 }
 
+// Returns the unit vector along which the camera sees a pixel.
+pub fn Camera.ray(self, pixel: Point) -> Vector {
+  match @lens {
+    :map => @forward
+    :fisheye => {
+      flat = (pixel - @screen.middle()) * (0.5 / @scale)
+      sideways = (@right * flat.x + @forward.cross(@right) * flat.y) * 2.0
+      (sideways + @forward * (1.0 - flat.length_squared())) * (1.0 / (1.0 + flat.length_squared()))
+    }
+  }
+}
+
 fn Camera.pixel(self, offset: Vector) -> Point {
-  middle = xy(F64(@screen.width - 1), F64(@screen.height - 1)) * 0.5
-  middle + xy(offset.dot(@right), offset.dot(@forward.cross(@right)))
+  @screen.middle() + xy(offset.dot(@right), offset.dot(@forward.cross(@right)))
 }

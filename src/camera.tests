@@ -23,3 +23,8 @@ test "the sky has north up, fills the field, and isn't mirrored" {
 test "a camera can look straight at a pole" {
   expect Camera.sky(screen, north, north, 90.0).shows(xyz(1.0, 0.0, 2.0), 149.5, 49.5)
 }
+
+test "what lies along a pixel's ray is shown at that pixel" (x: u8, y: u8) {
+  camera = Camera.sky(screen, north, xyz(0.0, -0.6, 0.8), 120.0)
+  expect camera.shows(north + camera.ray(xy(F64(x), F64(y))), F64(x), F64(y))
+}

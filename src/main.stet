@@ -8,6 +8,7 @@ import ./geometry { Degrees }
 import ./ranking { Count, best_nights }
 import ./report { report }
 import ./scene { Scene }
+import ./sky_view { SkyView }
 import ./survey { Survey }
 
 // Animates a comet's dust and gas tails, and ranks the nights when they look longest.
@@ -32,7 +33,8 @@ fn run(options: Options) {
   Console.print(report(survey, best, options.glare))
   if options.out is some(folder) {
     screen = Screen { width: options.width, height: options.height }
-    frames.save_all(folder.path(), scene, screen, options.hours)
+    sky = SkyView(survey.nights, best, options.glare, scene.seed)
+    frames.save_all(folder.path(), scene, sky, screen, options.hours)
   }
 }
 

@@ -52,15 +52,16 @@ test "a mistake gets a message and an exit code" with scenarios {
 }
 
 test "frames are saved from the start of the show to its last night" with scenarios {
+  view = each("above", "sky")
   with_tool(() => {
     drawing = run_command("scene.json -o show/frames --hours 1440 --width 32 --height 18")
     expect drawing == run_command("scene.json")
     for frame in ["0000", "0001", "0002"] {
-      expect read_file_bytes("show/frames/above-{frame}.ppm") is some(file)
+      expect read_file_bytes("show/frames/{view}-{frame}.ppm") is some(file)
         and file.strip_prefix("P6\n32 18\n255\n")?.size == 32 * 18 * 3
     }
 
-    expect read_file_bytes("show/frames/above-0003.ppm") is none
+    expect read_file_bytes("show/frames/{view}-0003.ppm") is none
   })
 }
 

@@ -1,0 +1,79 @@
+// The view from the planet, which follows the comet across the stars.
+import ./calendar { Second, seconds_per_day }
+import ./camera { Camera, Screen }
+import ./canvas { Canvas, rgb, xy }
+import ./captions { caption, faint_ink, title }
+import ./geometry { Degrees, Vector, degrees_apart, sun }
+import ./ranking { is_in_glare }
+import ./scene { Scene }
+import ./simulation { Snapshot, dust_landmark }
+import ./stars { Star, invent_stars, paint_stars }
+import ./survey { Night, Sight }
+import ./tails { paint_comet }
+
+pub type SkyView { best: List<Night>, glare: Degrees, field: Degrees, stars: List<Star> }
+
+// The field of view suits the best night, and is the same in every frame so that the tails are seen
+// to grow. If no night is recommended, it suits the longest tail.
+pub fn SkyView.new(nights: [Night], take best: List<Night>, glare: Degrees, seed: Int) -> SkyView {
+  require not nights.is_empty()
+
+  candidates = if best.is_empty() { nights } else { best[..] }
+  longest = candidates.map(night => night.sight.longer_tail()).max() else panic("there's a night")
+  field = (1.4 * longest).ceil().clamp(1.0, 160.0)
+  SkyView { best, glare, field, stars: invent_stars(seed) }
+}
+
+pub fn SkyView.draw(self, scene: Scene, screen: Screen, snapshot: Snapshot) -> Canvas {
+  camera = @aim(scene, screen, snapshot)
+  var canvas = Canvas(screen.width, screen.height)
+  @paint_sunlight(edit canvas, camera, snapshot.planet)
+  paint_stars(edit canvas, camera, snapshot.planet, @stars)
+  paint_comet(edit canvas, camera, snapshot)
+
+  sight = Sight.of(snapshot)
+  tails = "dust {sight.dust_tail.to_fixed(1)}°  gas {sight.gas_tail.to_fixed(1)}°"
+  caption(edit canvas, :top_left, title(scene.name, snapshot.time))
+  caption(edit canvas, :top_right, @verdict(snapshot.time, sight), rgb(4.0, 1.2, 0.1))
+  caption(edit canvas, :bottom_left, "{tails}  from sun {sight.to_sun.to_fixed(1)}°")
+  caption(edit canvas, :bottom_right, "field {@field}°", faint_ink)
+  canvas
+}
+
+fn SkyView.verdict(self, time: Second, sight: Sight) -> Text {
+  // A frame never recommends a comet that it shows within the glare angle.
+  claim if sight.to_sun <= @glare { result == "lost in the glare" }
+
+  if is_in_glare(sight, @glare) { return "lost in the glare" }
+  place = @best.find_where(night => night.number * seconds_per_day == time) else return ""
+  "best nights: no. {place + 1}"
+}
+
+// Looks a little way down the tails, but never so far that the head leaves the picture.
+fn SkyView.aim(self, scene: Scene, screen: Screen, snapshot: Snapshot) -> Camera {
+  eye = snapshot.planet
+
+  // A comet that hits the planet has no direction, so then look down its gas tail.
+  head = (snapshot.comet() - eye).normalize() else eye.normalize_or_zero()
+  gas = (snapshot.gas.tip() - eye).normalize_or_zero() - head
+  dust = (dust_landmark(scene, snapshot.time) - eye).normalize_or_zero() - head
+  wanted = (gas + dust) * 0.35
+  lean = wanted.normalize_or_zero() * min(wanted.length(), (0.35 * @field).to_radians().sin())
+  Camera.sky(screen, eye, (head + lean).normalize_or_zero(), @field)
+}
+
+// Paints the night sky, the sun, and a twilight that ends in a thin ring at the glare angle.
+fn SkyView.paint_sunlight(self, edit canvas: Canvas, camera: Camera, eye: Vector) {
+  unit_degrees = (camera.screen.unit() / camera.scale).to_degrees()
+  canvas.wash((x, y) => {
+    from_sun = degrees_apart(eye, sun, eye + camera.ray(xy(F64(x), F64(y))))
+    disk = max(1.0 - from_sun / (11.0 * unit_degrees), 0.0).powi(3)
+    twilight = if from_sun < @glare { 1.0 - from_sun / @glare } else { 0.0 }
+    ring = max(1.0 - (from_sun - @glare).abs() / unit_degrees, 0.0)
+    rgb(0.0004, 0.0007, 0.004)
+      + rgb(90.0, 60.0, 20.0) * disk
+      + rgb(0.7, 0.25, 0.03) * twilight.powi(4)
+      + rgb(0.01, 0.012, 0.03) * twilight
+      + rgb(0.03, 0.015, 0.004) * ring
+  })
+}
