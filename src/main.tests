@@ -13,9 +13,9 @@ test "the report has the best nights, the nights lost to glare and the count of 
     with scenarios {
   expected = """
     Rank  Night  Dust tail  Gas tail  From sun
-       1     78     62.34°    22.63°    45.05°
-       2     81     61.98°    19.80°    48.89°
-       3     76     61.85°    24.82°    42.29°
+       1     72     53.87°    30.00°    36.12°
+       2     73     52.94°    28.60°    37.76°
+       3     70     52.60°    32.98°    32.63°
 
     Nights lost within 15° of the sun: 7 of 120
     Grains: 5434 released = 2266 still tracked + 3168 retired

@@ -41,18 +41,24 @@ pub fn Sight.of(snapshot: Snapshot) -> Sight {
 
 pub fn Sight.longer_tail(self) -> Degrees { max(@dust_tail, @gas_tail) }
 
-// Dust thins out and has no tip. The tail ends where all the dust beyond it sheds less light than
-// one day's fresh dust does at 1 AU, so a comet that's fainter than that has no dust tail.
+// One day's fresh dust, lit as at 1 AU, can just be seen when it has spread this far from the head.
+const visible_spread_au = 0.5
+
+// Dust thins out and has no tip, so the tail ends where all the dust beyond is too faint to see.
+// Dust that's twice as far from the head covers four times the area, and counts a quarter as much.
 fn dust_tail_degrees(snapshot: Snapshot) -> Degrees {
+  head = snapshot.comet()
   var specks = parallel.map(snapshot.dust, speck => {
-    (degrees_apart(snapshot.planet, snapshot.comet(), speck.position), speck.light)
+    brightness = speck.light / (speck.position - head).length_squared()
+    (degrees_apart(snapshot.planet, head, speck.position), brightness)
   })
 
   parallel.sort_by(edit specks, speck => speck.0)
-  var light_beyond = 0.0
-  for (degrees, light) in reverse specks {
-    light_beyond += light
-    if light_beyond >= snapshot.daily_light { return degrees }
+  faintest = snapshot.daily_light / visible_spread_au.powi(2)
+  var beyond = 0.0
+  for (degrees, brightness) in reverse specks {
+    beyond += brightness
+    if beyond >= faintest { return degrees }
   }
 
   0.0

@@ -3,7 +3,7 @@ import ./gas { GasTail }
 import ./geometry { Vector, xyz }
 import ./nucleus { Dust }
 import ./orbit { Orbit }
-import ./samples { light_lantern }
+import ./samples { light_lantern, snapshot_on }
 
 // The comet is at (1, 0, 0), and its gas tail ends at (2, 0, 0).
 fn seen_from(planet: Vector, dust: List<Speck> = []) -> Sight {
@@ -24,7 +24,11 @@ test "a gas tail looks long from the side, and has no length from its end" {
 test "a dust tail ends where the rest is too faint to see" {
   planet = xyz(1.0, 1.0, 0.0)
   stray = speck_above_comet(50.0, 4.0)
-  dust: List<Speck> = [speck_above_comet(1.0, 6.0), stray, speck_above_comet(0.1, each(1.0, 1e6))]
+  dust: List<Speck> = [
+    speck_above_comet(1.0, 39.999),
+    stray,
+    speck_above_comet(0.1, each(1.0, 1e6)),
+  ]
   expect seen_from(planet, dust).dust_tail.is_near(45.0, 1e-9)
   expect seen_from(planet, [stray]).dust_tail == 0.0
 }
@@ -59,8 +63,7 @@ test "with two circular orbits, every night matches school trigonometry" {
 }
 
 fn dust_tail_on_night_60(dust: Dust) -> F64 {
-  var simulation = Simulation(Scene { ..light_lantern(), dust })
-  Sight.of(simulation.advance(60 * 86_400)).dust_tail
+  Sight.of(snapshot_on(60, Scene { ..light_lantern(), dust })).dust_tail
 }
 
 test "finer dust makes a longer tail, but more grains don't" {
@@ -69,4 +72,9 @@ test "finer dust makes a longer tail, but more grains don't" {
   coarse = Dust { ..fine, smallest_microns: 100.0, largest_microns: 200.0 }
   expect dust_tail_on_night_60(coarse) < length / 10.0
   expect dust_tail_on_night_60(Dust { ..fine, grains_per_day: 400 }).is_near(length, length / 20.0)
+}
+
+test "a distant comet's faint but compact dust tail has a length" {
+  distant = Scene { ..light_lantern(), comet: Orbit { perihelion_au: 3.0, eccentricity: 0.5 } }
+  expect 0.1 < Sight.of(snapshot_on(60, distant)).dust_tail < 2.0
 }
