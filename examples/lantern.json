@@ -11,5 +11,5 @@
   },
   "planet": { "perihelion_au": 0.983, "eccentricity": 0.017 },
   "dust": { "smallest_microns": 0.6, "largest_microns": 30 },
-  "outbursts": [{ "day": 62.5, "grains": 20000 }]
+  "outbursts": [{ "day": 51.5, "grains": 50000, "speed_m_s": 600 }]
 }

@@ -8,7 +8,7 @@ pub type Light = vectors.Vec3<F64>
 // In pixels from the center of the top left pixel, with y going down.
 pub type Point = vectors.Vec2<F64>
 
-pub type Side = Int where 1 <= it <= 16_384
+pub type Side = Int where 1 <= it <= 8192  // Enough for the largest domes.
 
 pub fn rgb(red: F64, green: F64, blue: F64) -> Light { vectors.vec3(red, green, blue) }
 pub fn xy(x: F64, y: F64) -> Point { vectors.vec2(x, y) }
@@ -25,6 +25,16 @@ pub fn Canvas.at(self, x: Int, y: Int) -> Light { @pixels[y * @width + x] }
 
 pub fn Canvas.add(edit self, x: Int, y: Int, light: Light) {
   if 0 <= x < @width and 0 <= y < @height { @pixels[y * @width + x] += light }
+}
+
+// Darkens whatever is bright in a rectangle, so that words can be read over it.
+pub fn Canvas.shade(edit self, left: Int, top: Int, width: Int, height: Int) {
+  for y in max(top, 0)..min(top + height, @height) {
+    for x in max(left, 0)..min(left + width, @width) {
+      edit pixel = @pixels[y * @width + x]
+      pixel = pixel * (0.03 / (0.03 + pixel.max_abs_component()))
+    }
+  }
 }
 
 // Adds `light_at(x, y)` to every pixel.

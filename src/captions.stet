@@ -12,10 +12,12 @@ pub type Corner = top_left | top_right | bottom_left | bottom_right
 fn dot_size(canvas: Canvas) -> Int { max(min(canvas.width / 440, canvas.height / 250), 1) }
 
 pub fn caption(edit canvas: Canvas, corner: Corner, text: Str, ink: Light = plain_ink) {
+  if text.is_empty() { return }
   dot = dot_size(canvas)
   margin = 8 * dot
-  right = canvas.width - margin - font.text_width(text, dot)
-  bottom = canvas.height - margin - font.glyph_height * dot
+  (width, height) = (font.text_width(text, dot), font.glyph_height * dot)
+  right = canvas.width - margin - width
+  bottom = canvas.height - margin - height
   (x, y) = match corner {
     :top_left => (margin, margin)
     :top_right => (right, margin)
@@ -23,6 +25,7 @@ pub fn caption(edit canvas: Canvas, corner: Corner, text: Str, ink: Light = plai
     :bottom_right => (right, bottom)
   }
 
+  canvas.shade(x - 2 * dot, y - 2 * dot, width + 4 * dot, height + 4 * dot)
   font.write(edit canvas, text, x, y, dot, ink)
 }
 
@@ -42,3 +45,10 @@ pub fn title(name: Str, time: Second) -> Text {
 
 expect title("Ada", 172_800) == "Ada, night 2"
 expect title("Ada", 194_400) == "Ada, night 2 +6h"
+
+test "a caption can be read over a white tail" {
+  var canvas = Canvas(40, 40)
+  canvas.wash((_, _) => rgb(100.0, 100.0, 100.0))
+  caption(edit canvas, :top_left, "L")
+  expect canvas.at(8, 8).x > 20.0 * canvas.at(9, 8).x
+}

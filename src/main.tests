@@ -18,7 +18,7 @@ test "the report has the best nights, the nights lost to glare and the count of 
        3     70     52.60°    32.98°    32.63°
 
     Nights lost within 15° of the sun: 7 of 120
-    Grains: 5434 released = 2266 still tracked + 3168 retired
+    Grains: 5734 released = 2066 still tracked + 3668 retired
     """
   with_tool(() => {
     expect run_command("scene.json --top 3") == CommandResult { stdout: expected + "\n" }

@@ -8,7 +8,7 @@ fn refusal(good: Str, bad: Str) -> Text {
 test "the example is read, with defaults for what it leaves out" {
   scene = Scene.parse(lantern)
   expect scene.planet == Orbit { perihelion_au: 0.983, eccentricity: 0.017 }
-  expect scene.outbursts == [Outburst { day: 62.5, grains: 20_000, speed_m_s: 1000.0 }]
+  expect scene.outbursts == [Outburst { day: 51.5, grains: 50_000, speed_m_s: 600.0 }]
   expect scene.dust.grains_per_day == 2000
 }
 
@@ -17,7 +17,7 @@ test "a mistake is refused, and the message says where it is" {
   expect refusal("0.017", "-1") == `"planet.eccentricity": must be 0 to 10`
   expect refusal("120", "0") == `"nights": must be 1 to 100000`
   expect refusal("0.6", "31") == `"dust": smallest_microns is above largest_microns`
-  expect refusal("62.5", "120") == "each outburst's day must come before the last night"
+  expect refusal("51.5", "120") == "each outburst's day must come before the last night"
   expect refusal("inclination_deg", "tilt")
     == `"comet": line 7: the name at column 5 isn't allowed here`
 }

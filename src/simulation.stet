@@ -23,12 +23,12 @@ pub data Snapshot {
 pub fn Snapshot.comet(self) -> Vector { @gas.head }
 
 // Returns a point well along the dust tail, for aiming a camera. It's where a fairly small grain
-// would be, a third of the way through its life. Unlike the real grains, it moves smoothly from
-// frame to frame.
+// would be, up to a third of the way through its life. Unlike the real grains, it moves smoothly
+// from frame to frame.
 pub fn dust_landmark(scene: Scene, time: Second) -> Vector {
-  released_at = max(time - scene.dust.lifetime() / 3, 0)
+  released_at = max(time - scene.dust.lifetime() / 3, time / 2)
   start = scene.comet.motion_on(to_days(released_at))
-  Grain { released_at, start, radius_microns: scene.dust.radius_above(0.25) }.position_at(time)
+  Grain { released_at, start, radius_microns: scene.dust.radius_above(0.1) }.position_at(time)
 }
 
 pub fn Simulation.new(scene: Scene) -> Simulation {

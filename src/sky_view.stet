@@ -20,7 +20,7 @@ pub fn SkyView.new(nights: [Night], take best: List<Night>, glare: Degrees, seed
 
   candidates = if best.is_empty() { nights } else { best[..] }
   longest = candidates.map(night => night.sight.longer_tail()).max() else panic("there's a night")
-  field = (1.4 * longest).ceil().clamp(1.0, 160.0)
+  field = (1.5 * longest).ceil().clamp(1.0, 160.0)
   SkyView { best, glare, field, stars: invent_stars(seed) }
 }
 
@@ -57,7 +57,7 @@ fn SkyView.aim(self, scene: Scene, screen: Screen, snapshot: Snapshot) -> Camera
   head = (snapshot.comet() - eye).normalize() else eye.normalize_or_zero()
   gas = (snapshot.gas.tip() - eye).normalize_or_zero() - head
   dust = (dust_landmark(scene, snapshot.time) - eye).normalize_or_zero() - head
-  wanted = (gas + dust) * 0.35
+  wanted = gas * 0.3 + dust * 0.5
   lean = wanted.normalize_or_zero() * min(wanted.length(), (0.35 * @field).to_radians().sin())
   Camera.sky(screen, eye, (head + lean).normalize_or_zero(), @field)
 }

@@ -60,7 +60,8 @@ fn paint_gas(edit canvas: Canvas, camera: Camera, snapshot: Snapshot) {
 
       // A tail that's thinner than a pixel is drawn wider, and fainter to match.
       radius = max(true_radius, 0.7 * unit)
-      light = gas_blue * (activity(snapshot) * (1.0 - along).powi(2) * knots * true_radius / radius)
+      light =
+        gas_blue * (activity(snapshot) * (1.0 - along).pow(1.5) * knots * true_radius / radius)
       canvas.glow(spot.at, radius, light * 1.2)
       canvas.glow(spot.at, 2.5 * radius, light * 0.04)
     }

@@ -12,6 +12,19 @@ cat > scene.json <<'END'
 }
 END
 
-"$PROGRAM" scene.json --glare 20 > report
+"$PROGRAM" scene.json --glare 20 --out frames --hours 240 > report
 awk '$1 ~ /^[0-9]+$/ { rows++; if ($5 + 0 <= 20) bad = 1 } END { exit bad || !rows }' report
 awk '/^Grains/ { ok = $2 > 900000 && $2 == $5 + $9 } END { exit !ok }' report
+
+# Nights 0, 10 and 20 each have two whole frames, and no two are the same.
+for frame in frames/*; do
+  [ "$(head -n 3 "$frame" | tr '\n' ' ')" = 'P6 960 540 255 ' ]
+  [ "$(wc -c < "$frame")" -eq $((15 + 960 * 540 * 3)) ]
+done
+[ "$(cksum frames/* | cut -d ' ' -f 1 | sort -u | wc -l)" -eq 6 ]
+
+# A night looks the same in another run, with fewer frames before it.
+"$PROGRAM" scene.json --glare 20 --out again --hours 480 > report-again
+cmp report report-again
+cmp frames/above-0002.ppm again/above-0001.ppm
+cmp frames/sky-0002.ppm again/sky-0001.ppm
