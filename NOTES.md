@@ -13,3 +13,22 @@
 4. A night is never recommended when the comet lies within my glare angle of the sun.
 5. The longest tail comes first, and no night clear of the glare is passed over for a worse one.
 6. Grains come faster near the sun, and sunlight pushes the small ones farther out.
+
+## Other rules that a user would notice
+- The sun is ours, and a day is 24 hours on any planet.
+- A night is one instant, seen from the planet's center. There's no horizon, moon or weather.
+- The glare angle is measured from the sun's center to the comet's head.
+- Nights whose tails tie are listed earliest first.
+- There's no dust on day 0, so a show should start some weeks before perihelion.
+- Each doubling of the radius gets as many grains as any other. Small grains leave faster, in any
+  direction, and all leave faster near the sun.
+- Only age retires a grain. Grains don't hit the sun or the planet, and the planet doesn't pull them.
+- The gas tail isn't made of grains, and outbursts don't change it. It's twice `gas_tail_au` long at
+  the sun, and shrinks with distance.
+- A tail's length is the angle from the head to its end, and not the length of its curve.
+- The view from above zooms to keep the sun, the planet and the comet in the picture. The view from
+  the planet has north up and one field of view for the whole show, which suits the best night.
+- Frames are numbered from 0000, which is day 0. A run replaces frames with the same names, and
+  removes none that an earlier, longer run left.
+- Captions are in capitals, and a character that the font lacks is shown as a question mark.
+- A scene with an unknown field is refused.
