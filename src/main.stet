@@ -26,6 +26,14 @@ Options is cli.Cli {
   scene as "SCENE", glare as "--glare DEGREES", out as "-o --out FOLDER"
 }
 
+// The list and the frames are judged by the glare angle that's on the command line.
+claim before report(_, _, glare) { is_users_glare(glare) }
+claim before SkyView.draw(view, _, _, _) { is_users_glare(view.glare) }
+
+spec fn is_users_glare(glare: Degrees) -> Bool {
+  any cli.read<Options> returned options { glare == options.glare }
+}
+
 fn run(options: Options) {
   scene = Scene.parse(io.read(options.scene.path()))
   survey = Survey.of(scene)

@@ -11,7 +11,12 @@ import ./stars { Star, invent_stars, paint_stars }
 import ./survey { Night, Sight }
 import ./tails { paint_comet }
 
-pub type SkyView { best: List<Night>, glare: Degrees, field: Degrees, stars: List<Star> }
+pub type SkyView {
+  best: List<Night>,
+  pub readonly glare: Degrees,
+  field: Degrees,
+  stars: List<Star>,
+}
 
 // The field of view suits the best night, and is the same in every frame so that the tails are seen
 // to grow. If no night is recommended, it suits the longest tail.
@@ -25,6 +30,13 @@ pub fn SkyView.new(nights: [Night], take best: List<Night>, glare: Degrees, seed
 }
 
 pub fn SkyView.draw(self, scene: Scene, screen: Screen, snapshot: Snapshot) -> Canvas {
+  // The verdict is about the comet that's in this picture.
+  claim before caption(_, corner, text, _) {
+    if corner == :top_right and degrees_apart(snapshot.planet, snapshot.gas.head, sun) <= @glare {
+      text == "lost in the glare"
+    }
+  }
+
   camera = @aim(scene, screen, snapshot)
   var canvas = Canvas(screen.width, screen.height)
   @paint_sunlight(edit canvas, camera, snapshot.planet)
