@@ -11,12 +11,37 @@ import ./sky_view { SkyView }
 pub type Hours = Int where it >= 1
 
 pub fn save_all(folder: Path, scene: Scene, sky: SkyView, screen: Screen, hours: Hours) {
+  // Frame N is named for the view that drew it, from the moment N times `hours` into the show.
+  claim before save(_, view, frame, canvas) { was_drawn(canvas, view, frame * hours * 3600) }
+
+  // Both views are saved for every frame, up to the last that falls within the show.
+  claim before save(_, view, frame, _) {
+    save.calls.size == 2 * frame + if view == "above" { 0 } else { 1 }
+  }
+
+  claim if succeeds {
+    save.calls.size == 2 * (scene.nights * 24 / hours + 1) and io.save never failed
+  }
+
   io.make_folders(folder)
   var simulation = Simulation(scene)
   for frame in 0..=scene.nights * 24 / hours {
     snapshot = simulation.advance(frame * hours * seconds_per_hour)
     save(folder, "above", frame, above_view.draw(scene, screen, snapshot))
     save(folder, "sky", frame, sky.draw(scene, screen, snapshot))
+  }
+}
+
+spec fn was_drawn(canvas: Canvas, view: Str, time: Int) -> Bool {
+  if view == "above" {
+    last above_view.draw(_, _, shown) returned drawn
+      and identical(canvas, drawn)
+      and shown.time == time
+  } else {
+    view == "sky"
+      and last SkyView.draw(_, _, _, shown) returned drawn
+      and identical(canvas, drawn)
+      and shown.time == time
   }
 }
 

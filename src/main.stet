@@ -35,6 +35,20 @@ spec fn is_users_glare(glare: Degrees) -> Bool {
 }
 
 fn run(options: Options) {
+  // The list that's reported is the ranking of the whole survey, by the user's options.
+  claim before report(survey, best, _) {
+    last best_nights(nights, glare, count) returned ranked
+      and identical(nights, survey.nights[..])
+      and glare == options.glare
+      and count == options.top
+      and identical(best, ranked[..])
+  }
+
+  // The frames recommend the nights in that list.
+  claim before SkyView.draw(view, _, _, _) {
+    last report(_, listed, _) returned _ and identical(view.best[..], listed)
+  }
+
   scene = Scene.parse(io.read(options.scene.path()))
   survey = Survey.of(scene)
   best = best_nights(survey.nights, options.glare, options.top)

@@ -12,7 +12,7 @@ import ./survey { Night, Sight }
 import ./tails { paint_comet }
 
 pub type SkyView {
-  best: List<Night>,
+  pub readonly best: List<Night>,
   pub readonly glare: Degrees,
   field: Degrees,
   stars: List<Star>,
