@@ -48,7 +48,7 @@ pub type Nucleus {
   dust: Dust,
   outbursts: List<Outburst>,
   rng: random.Rng,
-  now: Second = 0,
+  pub readonly now: Second = 0,
   owed: F64 = 0.0,  // The fraction of a grain that's carried into the next tick.
 }
 
@@ -59,6 +59,8 @@ pub fn Nucleus.new(orbit: Orbit, dust: Dust, take outbursts: List<Outburst>, see
 // Returns the grains that are released between the previous call's time and `until`.
 pub fn Nucleus.release_until(edit self, until: Second) -> List<Grain> {
   claim every grain in result { old @now <= grain.released_at < until }
+  claim @now == max(old @now, until)
+  claim result.size == Nucleus.launch.calls.size
 
   var grains = List<Grain>()
   while @now < until {

@@ -7,6 +7,7 @@ import ./nucleus { Nucleus }
 import ./scene { Scene }
 
 pub type Simulation { scene: Scene, nucleus: Nucleus, pub readonly cloud: Cloud }
+  claim @nucleus.now == @cloud.now
 
 // Where everything is at one moment.
 pub data Snapshot {
@@ -42,9 +43,19 @@ pub fn Simulation.new(scene: Scene) -> Simulation {
 pub fn Simulation.advance(edit self, time: Second) -> Snapshot {
   require @cloud.now <= time
 
+  claim @cloud.now == time and result.time == time
+
+  // Each grain that leaves the nucleus is counted as released.
+  claim @cloud.released == old @cloud.released + Nucleus.launch.calls.size
+
   // What's drawn and measured has one speck for each grain that's still tracked.
-  claim @cloud.now == time
   claim @cloud.released == result.dust.size + @cloud.retired
+
+  // The gas tail starts where the comet is now, and is as long as the scene asks.
+  claim identical(
+    result.gas,
+    GasTail(@scene.comet.motion_on(to_days(time)).position, @scene.gas_tail_au),
+  )
 
   fresh = @nucleus.release_until(time)
   @cloud.advance(time, fresh)

@@ -20,7 +20,10 @@ pub type Survey {
   claim @released == @tracked + @retired
 
 pub fn Survey.of(scene: Scene) -> Survey {
+  // Every night is measured once, in order, and night N is N days into the show.
   claim result.nights.size == scene.nights
+  claim every index, night in result.nights { night.number == index + 1 }
+  claim before Sight.of(snapshot) { snapshot.time == (Sight.of.calls.size + 1) * 86_400 }
 
   var simulation = Simulation(scene), nights = List<Night>()
   for number in 1..=scene.nights {
