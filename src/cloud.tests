@@ -42,3 +42,12 @@ test "a grain of 0.57 microns flies straight" {
   straight = grain.start.position + grain.start.velocity * 10.0
   expect (grain.position_at(ten_days) - straight).length() < 1e-10
 }
+
+test "a grain fades evenly through its life, and is lit by the sun where it is now" {
+  var cloud = Cloud(4 * ten_days)
+  cloud.advance(4 * ten_days, [grain_at(ten_days, 2.0)])
+  speck = cloud.specks()[0]
+  expect speck.position == grain_at(ten_days, 2.0).position_at(4 * ten_days)
+  expect (speck.light * speck.position.length_squared()).is_near(0.25, 1e-12)
+  expect speck.radius_microns == 2.0
+}

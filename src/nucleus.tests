@@ -60,3 +60,30 @@ test "the grains are the same whether they're asked for by the hour or by the da
   for hour in 1..=24 { grains.append(hourly.release_until(hour * 3600)) }
   expect grains == daily.release_until(86_400)
 }
+
+test "an outburst's grains leave at its own speed, and twice as fast at a quarter of the distance" {
+  (radius, expected) = each((1, 3000.0), (4, 1500.0))
+  outburst = Outburst { day: 0.0, grains: 4000, speed_m_s: 3000.0 }
+  var nucleus = Nucleus(circle(radius), Dust { ..dust, largest_microns: 1.0 }, [outburst], 1)
+  comet = circle(radius).motion_on(0.0)
+  kicks =
+    nucleus.release_until(1).map(grain => (grain.start.velocity - comet.velocity) * 1_731_457.0)
+  expect kicks.size == 4000
+
+  // They leave in any direction, so each axis has a third of the squared speed, and no drift.
+  axis = each(0, 1, 2)
+  along = kicks.map(kick => kick.component(axis))
+  expect (3.0 * along.sum(m_s => m_s * m_s) / 4000.0).sqrt().is_near(expected, 0.04 * expected)
+  expect (along.sum() / 4000.0).abs() < 0.04 * expected
+}
+
+test "dust with no speed of its own sets out just as the comet moves" {
+  var nucleus = Nucleus(circle(1), Dust { ..dust, speed_m_s: 0.0 }, [], 1)
+  grain = nucleus.release_until(3600)[0]
+  expect grain.start == circle(1).motion_on(to_days(grain.released_at))
+}
+
+test "an outburst between two seconds isn't early" {
+  var nucleus = Nucleus(circle(1000), dust, [Outburst { day: 1.000001, grains: 1 }], 1)
+  expect nucleus.release_until(90_000).map(grain => grain.released_at) == [86_401]
+}

@@ -1,4 +1,6 @@
-import ./samples { light_lantern }
+import ./nucleus { Dust, Outburst }
+import ./orbit { Orbit }
+import ./samples { light_lantern, snapshot_on }
 
 test "a show starts with no dust" {
   var simulation = Simulation(light_lantern())
@@ -11,4 +13,46 @@ test "a moment looks the same however many were looked at before it" {
   expect stepping.advance(2400 * 3600) == leaping.advance(2400 * 3600)
   expect stepping.cloud.retired == leaping.cloud.retired
   expect stepping.cloud.retired > 0
+}
+
+fn circling_at(radius_au: F64) -> Scene {
+  Scene { ..light_lantern(), comet: Orbit { perihelion_au: radius_au, eccentricity: 0.0 } }
+}
+
+test "at 1 AU, the gas tail is as long as the scene asks" {
+  gas_tail_au: F64 = each(0.001, 0.7, 10.0)
+  snapshot = snapshot_on(3, Scene { ..circling_at(1.0), gas_tail_au })
+  expect snapshot.gas.tip().length().is_near(1.0 + gas_tail_au, 1e-9)
+}
+
+test "another seed moves every grain, and changes nothing else" {
+  usual = snapshot_on(5)
+  seed = each(0, 2, -1, (1 << 32) + 1, Int.min_value(), Int.max_value())
+  other = snapshot_on(5, Scene { ..light_lantern(), seed })
+  expect other.dust.size == usual.dust.size > 0
+  for index, speck in other.dust { expect speck.position != usual.dust[index].position }
+  expect Snapshot { ..other, dust: usual.dust } == usual
+}
+
+// These times are in eighths of a day, which a float holds exactly.
+type Eighths = Int where 0 <= it <= 48
+type FewGrains = Int where 1 <= it <= 5
+
+test "an outburst shows from just after its moment until the scene's lifetime is over" (
+  bursts: List<(Eighths, FewGrains)>,
+  life: Eighths,
+) {
+  // This far out, the steady release is too slow to add a grain.
+  var simulation = Simulation(Scene {
+    ..circling_at(1000.0),
+    dust: Dust { ..light_lantern().dust, lifetime_days: F64(life) / 8.0 },
+    outbursts: bursts.map(((at, grains)) => Outburst { day: F64(at) / 8.0, grains }),
+  })
+
+  for now in 0..=100 {
+    released = bursts.sum(((at, grains)) => if at < now { Int(grains) } else { 0 })
+    showing = bursts.sum(((at, grains)) => if at < now < at + life { Int(grains) } else { 0 })
+    expect simulation.advance(now * 10_800).dust.size == showing
+    expect (simulation.cloud.released, simulation.cloud.retired) == (released, released - showing)
+  }
 }
