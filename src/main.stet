@@ -5,7 +5,7 @@ import ./camera { Screen }
 import ./canvas { Side }
 import ./frames
 import ./geometry { Degrees }
-import ./ranking { Count, best_nights }
+import ./ranking { Count, best_nights, is_in_date_order }
 import ./report { report }
 import ./scene { Scene }
 import ./sky_view { SkyView }
@@ -43,6 +43,8 @@ fn run(options: Options) {
       and count == options.top
       and identical(best, ranked[..])
   }
+
+  claim before best_nights(nights, _, _) { is_in_date_order(nights) }
 
   // The frames recommend the nights in that list.
   claim before SkyView.draw(view, _, _, _) {

@@ -25,6 +25,17 @@ pub fn best_nights(nights: [Night], glare: Degrees, count: Count) -> List<Night>
     }
   }
 
+  // If the nights come in date order, none is listed twice, and a tie goes to the earlier one.
+  claim if is_in_date_order(nights) {
+    every lower in 0..result.size {
+      every higher in 0..lower {
+        if is_as_long(result[lower].sight, result[higher].sight) {
+          result[higher].number < result[lower].number
+        }
+      }
+    }
+  }
+
   var clear = nights.filter(night => not is_in_glare(night.sight, glare))
   clear.sort_by(night => -night.sight.longer_tail())
   clear.first_items(count)
@@ -34,4 +45,10 @@ pub fn best_nights(nights: [Night], glare: Degrees, count: Count) -> List<Night>
 pub spec fn is_as_long(a: Sight, b: Sight) -> Bool {
   (a.dust_tail >= b.dust_tail and a.dust_tail >= b.gas_tail)
     or (a.gas_tail >= b.dust_tail and a.gas_tail >= b.gas_tail)
+}
+
+pub spec fn is_in_date_order(nights: [Night]) -> Bool {
+  every later in 0..nights.size {
+    every earlier in 0..later { nights[earlier].number < nights[later].number }
+  }
 }
