@@ -22,6 +22,7 @@
 - There's no dust on day 0, so a show should start some weeks before perihelion.
 - Each doubling of the radius gets as many grains as any other. Small grains leave faster, in any
   direction, and all leave faster near the sun.
+- An outburst's day is rounded up to a whole second, which must still be before the last night.
 - Only age retires a grain. Grains don't hit the sun or the planet, and the planet doesn't pull them.
 - The gas tail isn't made of grains, and outbursts don't change it. It's twice `gas_tail_au` long at
   the sun, and shrinks with distance.

@@ -26,6 +26,8 @@ pub Outburst is Json
 
 pub fn Dust.lifetime(self) -> Second { to_seconds(@lifetime_days) }
 
+pub fn Outburst.time(self) -> Second { to_seconds(@day) }
+
 // Returns the radius that this fraction of the grains are under. Each doubling of the radius has as
 // many grains as any other.
 pub fn Dust.radius_above(self, fraction: F64) -> F64 {
@@ -71,10 +73,8 @@ pub fn Nucleus.release_until(edit self, until: Second) -> List<Grain> {
       grains.push(@launch(released_at, @dust.speed_m_s))
     }
 
-    for outburst in @outbursts.filter(outburst => 0 <= to_seconds(outburst.day) - start < length) {
-      for _ in 0..outburst.grains {
-        grains.push(@launch(to_seconds(outburst.day), outburst.speed_m_s))
-      }
+    for outburst in @outbursts.filter(outburst => 0 <= outburst.time() - start < length) {
+      for _ in 0..outburst.grains { grains.push(@launch(outburst.time(), outburst.speed_m_s)) }
     }
 
     @now = start + length

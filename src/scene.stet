@@ -1,5 +1,6 @@
 // What the presenter describes. README.md explains each field.
 import json { Json }
+import ./calendar { seconds_per_day }
 import ./gas
 import ./nucleus { Dust, Outburst }
 import ./orbit { Orbit }
@@ -16,7 +17,7 @@ pub data Scene {
   gas_tail_au: gas.Length = 0.25,
   seed: Int = 1,
 }
-  where outbursts.all(outburst => outburst.day < F64(nights)),
+  where outbursts.all(outburst => outburst.time() < nights * seconds_per_day),
     "each outburst's day must come before the last night"
 
 pub Scene is Json

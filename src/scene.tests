@@ -1,3 +1,6 @@
+import ./samples { light_lantern, light_lantern_json }
+import ./survey { Survey }
+
 const lantern: Str = embed "../examples/lantern.json"
 
 fn refusal(good: Str, bad: Str) -> Text {
@@ -20,4 +23,12 @@ test "a mistake is refused, and the message says where it is" {
   expect refusal("51.5", "120") == "each outburst's day must come before the last night"
   expect refusal("inclination_deg", "tilt")
     == `"comet": line 7: the name at column 5 isn't allowed here`
+}
+
+test "an outburst at the very end of the show is either released or refused" {
+  late = Scene.parse(light_lantern_json().replace("51.5", "119.99998"))
+  expect Survey.of(late).released == Survey.of(light_lantern()).released
+
+  // This rounds up to the last night's own second.
+  expect refusal("51.5", "119.99999") == "each outburst's day must come before the last night"
 }
