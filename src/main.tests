@@ -1,5 +1,6 @@
 // These tests run the real main on a simulated machine.
 import server/scenarios { CommandResult, read_file_bytes, run_command, write_file }
+import ./pictures { Captions, Picture }
 import ./samples { light_lantern, light_lantern_json }
 
 fn with_tool(steps: fn()) {
@@ -35,6 +36,7 @@ test "the nights that are listed are exactly those outside the user's glare angl
     // The last line's number is the count of grains.
     expect listed[..listed.size - 1].sorted() == clear.map(night => Int(night.number))
     expect printed.starts_with("No night can be recommended.") == (glare == 180)
+    expect printed.contains("Nights lost within {glare}° of the sun: {120 - clear.size} of 120\n")
   })
 }
 
@@ -68,5 +70,70 @@ test "frames are saved from the start of the show to its last night" with scenar
 test "frames that can't be saved fail the command" with scenarios {
   with_tool(() => {
     expect run_command("scene.json -o scene.json").exit_code == 1
+  })
+}
+
+// These frames have just enough room for their captions.
+const small_frames = "-o show --width 340 --height 40"
+
+fn captions_of(view: Str, frame: Int) -> Captions {
+  file = read_file_bytes("show/{view}-{frame.zero_pad(4)}.ppm") else panic("a frame is missing")
+  Picture.parse(file).captions()
+}
+
+test "each view's file has its own captions, with the numbers that the report gives"
+    with scenarios {
+  with_tool(() => {
+    write_file("scene.json", light_lantern_json().replace("120", "72"))
+    printed = run_command("scene.json --hours 1728 {small_frames}").stdout
+    expect printed.contains("1     72     53.87°    30.00°    36.12°")
+    expect printed.contains("= 4489 still tracked")
+    expect captions_of("sky", 1) == Captions {
+      top_left: "COMET LANTERN, NIGHT 72",
+      top_right: "BEST NIGHTS: NO. 1",
+      bottom_left: "DUST 53.9°  GAS 30.0°  FROM SUN 36.1°",
+      bottom_right: "FIELD 81°",
+    }
+
+    expect captions_of("above", 1) == Captions {
+      top_left: "COMET LANTERN, NIGHT 72",
+      top_right: "",
+      bottom_left: "4,489 GRAINS",
+      bottom_right: "11.4 AU ACROSS",
+    }
+  })
+}
+
+test "frames are the given hours apart, and only one that falls on a night has its rank"
+    with scenarios {
+  with_tool(() => {
+    write_file("scene.json", light_lantern_json().replace("120", "4").replace("51.5", "1"))
+    expect run_command("scene.json --hours 18 {small_frames}").exit_code == 0
+    for frame, night in ["0", "0 +18H", "1 +12H", "2 +6H", "3", "3 +18H"] {
+      expect captions_of("above", frame).top_left == "COMET LANTERN, NIGHT {night}"
+      expect captions_of("sky", frame).top_left == "COMET LANTERN, NIGHT {night}"
+      expect captions_of("sky", frame).top_right
+        == if frame == 4 { "BEST NIGHTS: NO. 2" } else { "" }
+    }
+
+    expect read_file_bytes("show/sky-0006.ppm") is none
+  })
+}
+
+test "a frame's verdict follows the user's glare angle and length of list" with scenarios {
+  // The comet is 12.4° from the sun on night 60, 32.63° on night 70 and 36.12° on night 72.
+  (night, options, verdict) = each(
+    (60, "", "LOST IN THE GLARE"),
+    (60, "--glare 12", ""),
+    (72, "--glare 36.1", "BEST NIGHTS: NO. 1"),
+    (72, "--glare 36.2", "LOST IN THE GLARE"),
+    (73, "--glare 36.2", "BEST NIGHTS: NO. 1"),
+    (70, "--top 3", "BEST NIGHTS: NO. 3"),
+    (70, "--top 2", ""),
+  )
+
+  with_tool(() => {
+    expect run_command("scene.json {options} --hours {24 * night} {small_frames}").exit_code == 0
+    expect captions_of("sky", 1).top_right == verdict
   })
 }

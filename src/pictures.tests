@@ -1,0 +1,64 @@
+// Reads a saved frame back, as a viewer would. It shares only the font's sheet with the program.
+pub data Picture { width: Int, height: Int, bytes: List<u8> }
+
+pub data Captions { top_left: Text, top_right: Text, bottom_left: Text, bottom_right: Text }
+
+pub fn Picture.parse(ppm: [u8]) -> Picture {
+  header = ppm.first_items(20).words().list()
+  width = header[1].to_int() else panic("a PPM file has a width")
+  height = header[2].to_int() else panic("a PPM file has a height")
+  bytes = ppm.strip_prefix("P6\n{width} {height}\n255\n") else panic("a PPM file has a header")
+  expect bytes.size == 3 * width * height
+  Picture { width, height, bytes }
+}
+
+pub fn Picture.red(self, x: Int, y: Int) -> Int { @bytes[3 * (y * @width + x)] }
+
+// `dot` is how many pixels wide each of a letter's dots should be.
+pub fn Picture.captions(self, dot: Int = 1) -> Captions {
+  (left, right) = (8 * dot, @width - 13 * dot)
+  (top, bottom) = (8 * dot, @height - 15 * dot)
+  Captions {
+    top_left: @letters(left, top, dot, 1).join("").trim(),
+    top_right: @letters(right, top, dot, -1).reversed().join("").trim(),
+    bottom_left: @letters(left, bottom, dot, 1).join("").trim(),
+    bottom_right: @letters(right, bottom, dot, -1).reversed().join("").trim(),
+  }
+}
+
+// Reads rightward or leftward, up to a wide gap or to something that isn't a letter.
+fn Picture.letters(self, start: Int, top: Int, dot: Int, direction: Int) -> List<Text> {
+  var letters = List<Text>(), left = start
+  while 0 <= left <= @width - 5 * dot and letters.last_items(3) != [" ", " ", " "] {
+    shape = shape_of((x, y) => @red(left + x * dot, top + y * dot) > 70)
+    letters.push(alphabet.get(shape) else break)
+    left += 6 * dot * direction
+  }
+
+  letters
+}
+
+// Packs a letter's 5 by 7 dots into a number.
+fn shape_of(is_inked: fn(Int, Int) -> Bool) -> Int {
+  var shape = 0
+  for at in 0..35 {
+    shape = 2 * shape + if is_inked(at % 5, at / 5) { 1 } else { 0 }
+  }
+
+  shape
+}
+
+const sheet: Str = embed "font.txt"
+const alphabet: Map<Int, Text> = learn_alphabet()
+
+fn learn_alphabet() -> Map<Int, Text> {
+  var known = Map<Int, Text>()
+  known[0] = " "
+  for band in sheet.lines().chunks(8) {
+    for index, letter in band[0].words().list() {
+      known[shape_of((x, y) => band[1 + y][6 * index + x] == '#')] = letter
+    }
+  }
+
+  known
+}
