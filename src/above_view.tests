@@ -1,4 +1,5 @@
-import ./samples { light_at, light_lantern, snapshot_on }
+import ./pictures { Picture }
+import ./samples { expect_tails, light_at, light_lantern, snapshot_on }
 
 test "the sun, the planet and the comet are always in the picture" {
   screen = each(Screen { width: 480, height: 270 }, Screen { width: 270, height: 300 })
@@ -8,4 +9,39 @@ test "the sun, the planet and the comet are always in the picture" {
   for body in [sun, snapshot.planet, snapshot.comet()] {
     expect light_at(canvas, camera, body) is some(light) and light.y > 2.0
   }
+}
+
+const half_size = Screen { width: 480, height: 270 }
+
+test "the map shows the gas on the far side of the head from the sun, and the dust where it is" {
+  snapshot = snapshot_on(each(40, 60, 78))
+  expect_tails(
+    draw(light_lantern(), half_size, snapshot),
+    draw(light_lantern(), half_size, Snapshot { ..snapshot, dust: [] }),
+    aim(light_lantern(), half_size, snapshot),
+    snapshot,
+  )
+}
+
+test "the sun is yellow and the planet is blue, and each has its own name below it" {
+  snapshot = snapshot_on(60)
+  camera = aim(light_lantern(), half_size, snapshot)
+  canvas = draw(light_lantern(), half_size, snapshot)
+  expect light_at(canvas, camera, sun) is some(yellow) and yellow.x > 5.0 * yellow.z
+  expect light_at(canvas, camera, snapshot.planet) is some(blue) and blue.z > 5.0 * blue.x
+
+  picture = Picture.parse(canvas.ppm())
+  expect picture.label_below(place(camera, sun), 3) == "SUN"
+  expect picture.label_below(place(camera, snapshot.planet), 4) == "HOME"
+}
+
+test "each orbit is drawn through where its body has been" {
+  orbit = each(light_lantern().planet, light_lantern().comet)
+  snapshot = Snapshot { ..snapshot_on(60), dust: [] }
+  camera = aim(light_lantern(), half_size, snapshot)
+  canvas = draw(light_lantern(), half_size, snapshot)
+  behind = orbit.motion_on(45.0).position
+  expect light_at(canvas, camera, behind) is some(on)
+    and light_at(canvas, camera, behind * 0.8) is some(off)
+    and on.y > 10.0 * off.y
 }

@@ -1,4 +1,6 @@
 // Reads a saved frame back, as a viewer would. It shares only the font's sheet with the program.
+import ./canvas { Point }
+
 pub data Picture { width: Int, height: Int, bytes: List<u8> }
 
 pub data Captions { top_left: Text, top_right: Text, bottom_left: Text, bottom_right: Text }
@@ -12,7 +14,8 @@ pub fn Picture.parse(ppm: [u8]) -> Picture {
   Picture { width, height, bytes }
 }
 
-pub fn Picture.red(self, x: Int, y: Int) -> Int { @bytes[3 * (y * @width + x)] }
+// Every ink has more blue in it than a caption's shade or the sun's halo does.
+fn Picture.is_inked(self, x: Int, y: Int) -> Bool { @bytes[3 * (y * @width + x) + 2] > 70 }
 
 // `dot` is how many pixels wide each of a letter's dots should be.
 pub fn Picture.captions(self, dot: Int = 1) -> Captions {
@@ -26,11 +29,17 @@ pub fn Picture.captions(self, dot: Int = 1) -> Captions {
   }
 }
 
+pub fn Picture.label_below(self, point: Point, letter_count: Int) -> Text {
+  x = point.x.round().to_int() else panic("it's in the picture")
+  y = point.y.round().to_int() else panic("it's in the picture")
+  @letters(x - 3 * letter_count + 1, y + 9, 1, 1).join("").trim()
+}
+
 // Reads rightward or leftward, up to a wide gap or to something that isn't a letter.
 fn Picture.letters(self, start: Int, top: Int, dot: Int, direction: Int) -> List<Text> {
   var letters = List<Text>(), left = start
   while 0 <= left <= @width - 5 * dot and letters.last_items(3) != [" ", " ", " "] {
-    shape = shape_of((x, y) => @red(left + x * dot, top + y * dot) > 70)
+    shape = shape_of((x, y) => @is_inked(left + x * dot, top + y * dot))
     letters.push(alphabet.get(shape) else break)
     left += 6 * dot * direction
   }

@@ -27,3 +27,18 @@ pub fn light_at(canvas: Canvas, camera: Camera, point: Vector) -> Light? {
     try at.y.round().to_int(0, canvas.height - 1),
   )
 }
+
+// `dustless` is the same picture as `whole`, drawn without the snapshot's dust.
+pub fn expect_tails(whole: Canvas, dustless: Canvas, camera: Camera, snapshot: Snapshot) {
+  head = snapshot.comet()
+  outward = head.normalize_or_zero() * 0.1
+  expect light_at(dustless, camera, head + outward) is some(gas) and gas.z > max(0.5, 5.0 * gas.x)
+  expect light_at(dustless, camera, head - outward) is some(sky) and sky.z < 0.05
+
+  // The youngest grains are close enough to the head to be in the picture.
+  for speck in snapshot.dust.last_items(300) {
+    expect light_at(whole, camera, speck.position) is some(lit)
+      and light_at(dustless, camera, speck.position) is some(unlit)
+      and lit.x > unlit.x + 0.01
+  }
+}

@@ -1,5 +1,6 @@
+import ./geometry { xyz }
 import ./ranking { best_nights }
-import ./samples { light_at, light_lantern, snapshot_on }
+import ./samples { expect_tails, light_at, light_lantern, snapshot_on }
 import ./survey { Survey }
 
 const screen = Screen { width: 480, height: 270 }
@@ -36,4 +37,54 @@ test "a comet that shares the planet's orbit is drawn, and never recommended" {
   view = view_of(scene, 0.0)
   expect view.best.is_empty()
   expect view.draw(scene, screen, snapshot_on(each(0, 9), scene)).at(240, 135).is_finite()
+}
+
+test "the sun is where the planet sees it, and its glare ends in a ring at the glare angle" {
+  glare: Degrees = each(8.0, 25.0)
+  view = SkyView { best: [], glare, field: 80.0, stars: [] }
+  full_size = Screen { width: 960, height: 540 }
+  snapshot = snapshot_on(60)
+  canvas = view.draw(light_lantern(), full_size, snapshot)
+  camera = view.aim(light_lantern(), full_size, snapshot)
+
+  // This looks west of the sun in tenths of a degree. Tonight both tails are to the east.
+  toward_sun = (-snapshot.planet.y).atan2(-snapshot.planet.x)
+  reds = List.filled_by(400, tenths => {
+    angle = toward_sun - (F64(tenths) / 10.0).to_radians()
+    point = snapshot.planet + xyz(angle.cos(), angle.sin(), 0.0)
+    light_at(canvas, camera, point)?.x else panic("it's in the picture")
+  })
+
+  ring = (10.0 * glare).to_int() else panic("it's a small number")
+  expect reds[0] > 50.0
+  expect reds[..ring - 2].reversed().is_sorted()
+  expect reds[ring] > 10.0 * reds[ring - 3]
+  expect reds[ring - 3] > reds[ring + 3]
+  expect reds[ring + 3..].all(red => red == reds[ring + 3])
+}
+
+test "the sky shows the gas on the far side of the head from the sun, and the dust where it is" {
+  view = SkyView { best: [], glare: 0.0, field: 120.0, stars: [] }
+  snapshot = snapshot_on(each(40, 60, 78))
+  camera = view.aim(light_lantern(), screen, snapshot)
+  expect_tails(
+    view.draw(light_lantern(), screen, snapshot),
+    view.draw(light_lantern(), screen, Snapshot { ..snapshot, dust: [] }),
+    camera,
+    snapshot,
+  )
+}
+
+test "the field of view suits the best night, or the longest tail if there's none" {
+  nights = [
+    Night { number: 1, sight: Sight { to_sun: 10.0, dust_tail: 60.0, gas_tail: 1.0 } },
+    Night { number: 2, sight: Sight { to_sun: 50.0, dust_tail: 1.0, gas_tail: 20.0 } },
+    Night { number: 3, sight: Sight { to_sun: 90.0, dust_tail: 0.0, gas_tail: 0.0 } },
+  ]
+
+  (glare, field) = each((0.0, 90.0), (15.0, 30.0), (60.0, 1.0), (180.0, 90.0))
+  view = SkyView(nights, best_nights(nights, glare, 9), glare, 1)
+  camera = view.aim(light_lantern(), screen, snapshot_on(1))
+  (top, bottom) = (camera.ray(xy(239.5, -0.5)), camera.ray(xy(239.5, 269.5)))
+  expect degrees_apart(sun, top, bottom).is_near(field, 1e-9)
 }
