@@ -87,3 +87,13 @@ test "an outburst between two seconds isn't early" {
   var nucleus = Nucleus(circle(1000), dust, [Outburst { day: 1.000001, grains: 1 }], 1)
   expect nucleus.release_until(90_000).map(grain => grain.released_at) == [86_401]
 }
+
+test "any grain from any comet can be followed for any lifetime" (
+  orbit: Orbit,
+  sizes: Dust,
+  speed_m_s: Speed,
+) {
+  outburst = Outburst { day: 0.0, grains: 20, speed_m_s }
+  var nucleus = Nucleus(orbit, Dust { ..sizes, grains_per_day: 1 }, [outburst], 1)
+  for grain in nucleus.release_until(1) { expect grain.position_at(sizes.lifetime()).is_finite() }
+}

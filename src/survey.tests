@@ -78,3 +78,69 @@ test "a distant comet's faint but compact dust tail has a length" {
   distant = Scene { ..light_lantern(), comet: Orbit { perihelion_au: 3.0, eccentricity: 0.5 } }
   expect 0.1 < Sight.of(snapshot_on(60, distant)).dust_tail < 2.0
 }
+
+// Places a body as an almanac does, by the eccentric anomaly. It shares nothing with the solver.
+fn almanac_position(orbit: Orbit, day: Int) -> Vector {
+  e = orbit.eccentricity
+  axis = orbit.perihelion_au / (1.0 - e)
+  mean = 0.01720209895 * (F64(day) - orbit.perihelion_day) / axis.pow(1.5)
+  var eccentric = mean
+  for _ in 0..400 { eccentric = mean + e * eccentric.sin() }
+
+  (along, across) = (axis * (eccentric.cos() - e), axis * (1.0 - e * e).sqrt() * eccentric.sin())
+  (to_node, to_summit) = turned(along, across, orbit.perihelion_argument_deg)
+  (level, z) = turned(to_summit, 0.0, orbit.inclination_deg)
+  (x, y) = turned(to_node, level, orbit.ascending_node_deg)
+  xyz(x, y, z)
+}
+
+fn turned(x: F64, y: F64, degrees: F64) -> (F64, F64) {
+  (cosine, sine) = (degrees.to_radians().cos(), degrees.to_radians().sin())
+  (x * cosine - y * sine, x * sine + y * cosine)
+}
+
+fn cosine_between(a: Vector, b: Vector) -> F64 { a.dot(b) / (a.length() * b.length()) }
+
+test "with two tilted ellipses, the angles in the sky match an almanac's" (
+  first: Orbit,
+  second: Orbit,
+) {
+  // The almanac only knows ellipses.
+  comet = Orbit { ..first, eccentricity: 0.09 * first.eccentricity }
+  planet = Orbit { ..second, eccentricity: 0.09 * second.eccentricity }
+  dust = Dust { ..light_lantern().dust, grains_per_day: 1, lifetime_days: 0.0 }
+  sight = Survey.of(Scene { nights: 1, comet, planet, dust, gas_tail_au: 3.0 }).nights[0].sight
+
+  (head, eye) = (almanac_position(comet, 1), almanac_position(planet, 1))
+  tip = head + head.normalize_or_zero() * (6.0 / (1.0 + head.length_squared()))
+
+  // Where the two bodies meet, rounding decides the direction from one to the other.
+  if (head - eye).length() < 1e-3 * eye.length() { return }
+  expect sight.to_sun.to_radians().cos().is_near(cosine_between(head - eye, sun - eye), 1e-4)
+  expect sight.gas_tail.to_radians().cos().is_near(cosine_between(head - eye, tip - eye), 1e-4)
+}
+
+type Small = Int where 0 <= it <= 9
+
+test "more dust never shortens the tail" (grains: List<(Small, Small, u8)>) {
+  planet = xyz(1.0, 1.0, 0.0)
+  var dust = List<Speck>(), length = 0.0
+  for (x, z, light) in grains {
+    dust.push(Speck {
+      position: xyz(F64(x), 0.0, F64(z)),
+      light: 1.0 + F64(light),
+      radius_microns: 1.0,
+    })
+
+    expect seen_from(planet, dust).dust_tail >= length
+    length = seen_from(planet, dust).dust_tail
+  }
+}
+
+test "dust that's twice as far from the head has to be four times as bright to be seen" {
+  planet = xyz(1.0, 1.0, 0.0)
+  (z, needed) = each((0.5, 10.0), (1.0, 40.0), (2.0, 160.0))
+  expect seen_from(planet, [speck_above_comet(z, needed)]).dust_tail
+    .is_near(z.atan().to_degrees(), 1e-9)
+  expect seen_from(planet, [speck_above_comet(z, 0.99 * needed)]).dust_tail == 0.0
+}
