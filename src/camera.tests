@@ -28,3 +28,9 @@ test "what lies along a pixel's ray is shown at that pixel" (x: u8, y: u8) {
   camera = Camera.sky(screen, north, xyz(0.0, -0.6, 0.8), 120.0)
   expect camera.shows(north + camera.ray(xy(F64(x), F64(y))), F64(x), F64(y))
 }
+
+test "in the sky, what's twice as far away looks half as large" {
+  camera = Camera.sky(screen, north, along_x, 90.0)
+  distance: F64 = each(1.0, 2.0)
+  expect camera.project(north + along_x * distance)?.pixels_per_au == camera.scale / distance
+}

@@ -140,12 +140,15 @@ test "a frame's verdict follows the user's glare angle and length of list" with 
 
 test "the scene's seed chooses the stars" with scenarios {
   with_tool(() => {
-    write_file("other.json", light_lantern_json().replace(`"nights"`, `"seed": 2, "nights"`))
+    // With no dust to draw, or to set the field of view, only the stars can differ.
+    dustless =
+      light_lantern_json().replace(`"grains_per_day"`, `"lifetime_days": 0, "grains_per_day"`)
+    write_file("scene.json", dustless)
+    write_file("other.json", dustless.replace(`"nights"`, `"seed": 2, "nights"`))
     for name in ["scene", "other"] {
       expect run_command("{name}.json -o {name} --hours 9999 --width 96 --height 96").exit_code == 0
     }
 
-    // There's no dust on day 0, so only the stars can differ.
     expect read_file_bytes("scene/above-0000.ppm") == read_file_bytes("other/above-0000.ppm")
     expect read_file_bytes("scene/sky-0000.ppm") != read_file_bytes("other/sky-0000.ppm")
   })

@@ -56,3 +56,9 @@ test "an outburst shows from just after its moment until the scene's lifetime is
     expect (simulation.cloud.released, simulation.cloud.retired) == (released, released - showing)
   }
 }
+
+test "a day's fresh dust at 1 AU has the same brightness, however many grains it's made of" {
+  dust = Dust { ..light_lantern().dust, grains_per_day: each(200, 5000), lifetime_days: 1000.0 }
+  snapshot = snapshot_on(1, Scene { ..circling_at(1.0), dust })
+  expect (snapshot.dust.sum(speck => speck.light) / snapshot.daily_light).is_near(1.0, 0.01)
+}

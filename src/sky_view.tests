@@ -80,11 +80,40 @@ test "the field of view suits the best night, or the longest tail if there's non
     Night { number: 1, sight: Sight { to_sun: 10.0, dust_tail: 60.0, gas_tail: 1.0 } },
     Night { number: 2, sight: Sight { to_sun: 50.0, dust_tail: 1.0, gas_tail: 20.0 } },
     Night { number: 3, sight: Sight { to_sun: 90.0, dust_tail: 0.0, gas_tail: 0.0 } },
+    Night { number: 4, sight: Sight { to_sun: 1.0, dust_tail: 170.0, gas_tail: 0.0 } },
   ]
 
-  (glare, field) = each((0.0, 90.0), (15.0, 30.0), (60.0, 1.0), (180.0, 90.0))
+  (glare, field) = each((5.0, 90.0), (15.0, 30.0), (60.0, 1.0), (180.0, 160.0))
   view = SkyView(nights, best_nights(nights, glare, 9), glare, 1)
   camera = view.aim(light_lantern(), screen, snapshot_on(1))
   (top, bottom) = (camera.ray(xy(239.5, -0.5)), camera.ray(xy(239.5, 269.5)))
   expect degrees_apart(sun, top, bottom).is_near(field, 1e-9)
+}
+
+test "the camera moves with the planet, and looks down the tail with the head still in view" {
+  view = SkyView { best: [], glare: 0.0, field: each(1.0, 20.0, 160.0), stars: [] }
+  snapshot = snapshot_on(each(0, 40, 78, 120))
+  camera = view.aim(light_lantern(), screen, snapshot)
+  middle = xy(239.5, 134.5)
+  forward = snapshot.planet + camera.ray(middle)
+  expect camera.project(forward) is some(spot) and (spot.at - middle).length() < 1e-6
+  expect camera.project(snapshot.comet()) is some(head) and (head.at - middle).length() < 135.0
+  expect degrees_apart(snapshot.planet, forward, snapshot.gas.tip()) < Sight.of(snapshot).gas_tail
+}
+
+test "the stars in a frame are as the planet sees them" {
+  starless = SkyView { best: [], glare: 0.0, field: 80.0, stars: [] }
+  view = SkyView { ..starless, stars: invent_stars(1) }
+  snapshot = snapshot_on(40)
+  var expected = starless.draw(light_lantern(), screen, snapshot)
+  paint_stars(
+    edit expected,
+    view.aim(light_lantern(), screen, snapshot),
+    snapshot.planet,
+    view.stars,
+  )
+  canvas = view.draw(light_lantern(), screen, snapshot)
+  for x in 0..screen.width {
+    expect (canvas.at(x, 100) - expected.at(x, 100)).length() < 1e-9
+  }
 }
