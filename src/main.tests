@@ -76,9 +76,9 @@ test "frames that can't be saved fail the command" with scenarios {
 // These frames have just enough room for their captions.
 const small_frames = "-o show --width 340 --height 40"
 
-fn captions_of(view: Str, frame: Int) -> Captions {
+fn captions_of(view: Str, frame: Int, dot: Int = 1) -> Captions {
   file = read_file_bytes("show/{view}-{frame.zero_pad(4)}.ppm") else panic("a frame is missing")
-  Picture.parse(file).captions()
+  Picture.parse(file).captions(dot)
 }
 
 test "each view's file has its own captions, with the numbers that the report gives"
@@ -151,5 +151,41 @@ test "the scene's seed chooses the stars" with scenarios {
 
     expect read_file_bytes("scene/above-0000.ppm") == read_file_bytes("other/above-0000.ppm")
     expect read_file_bytes("scene/sky-0000.ppm") != read_file_bytes("other/sky-0000.ppm")
+  })
+}
+
+test "one frame that can't be saved fails the command, though the others could be" with scenarios {
+  blocked = each("above-0001.ppm", "sky-0002.ppm")
+  with_tool(() => {
+    write_file("show/{blocked}/file", "This makes a folder with the frame's name.")
+    outcome = run_command("scene.json --hours 1440 {small_frames}")
+    expect outcome.exit_code == 1 and outcome.stderr.contains(blocked)
+  })
+}
+
+test "a run replaces frames with the same names, and leaves the others" with scenarios {
+  with_tool(() => {
+    for frame in ["0000", "0001"] { write_file("show/sky-{frame}.ppm", "earlier") }
+    expect run_command("scene.json --hours 9999 {small_frames}").exit_code == 0
+    expect captions_of("sky", 0).top_left == "COMET LANTERN, NIGHT 0"
+    expect scenarios.read_file("show/sky-0001.ppm") == "earlier"
+  })
+}
+
+test "by default, ten nights are listed and each night has a frame" with scenarios {
+  with_tool(() => {
+    write_file("scene.json", light_lantern_json().replace("120", "11").replace("51.5", "1"))
+    printed = run_command("scene.json {small_frames}").stdout
+    expect printed.lines().count(line => line.ends_with("°")) == 10
+    expect captions_of("sky", 11).top_left == "COMET LANTERN, NIGHT 11"
+  })
+}
+
+test "a frame of the default size has larger letters" with scenarios {
+  with_tool(() => {
+    expect run_command("scene.json -o show --hours 9999 --glare 180").exit_code == 0
+    captions = captions_of("sky", 0, dot: 2)
+    expect (captions.top_left, captions.top_right)
+      == ("COMET LANTERN, NIGHT 0", "LOST IN THE GLARE")
   })
 }

@@ -18,7 +18,7 @@ pub fn Picture.parse(ppm: [u8]) -> Picture {
 fn Picture.is_inked(self, x: Int, y: Int) -> Bool { @bytes[3 * (y * @width + x) + 2] > 70 }
 
 // `dot` is how many pixels wide each of a letter's dots should be.
-pub fn Picture.captions(self, dot: Int = 1) -> Captions {
+pub fn Picture.captions(self, dot: Int) -> Captions {
   (left, right) = (8 * dot, @width - 13 * dot)
   (top, bottom) = (8 * dot, @height - 15 * dot)
   Captions {

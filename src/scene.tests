@@ -32,3 +32,11 @@ test "an outburst at the very end of the show is either released or refused" {
   // This rounds up to the last night's own second.
   expect refusal("51.5", "119.99999") == "each outburst's day must come before the last night"
 }
+
+test "the defaults are those in README.md" {
+  scene =
+    Scene.parse(lantern.replace(`"name": "Comet Lantern",`, "").replace(`, "speed_m_s": 600`, ""))
+  expect (scene.name, scene.gas_tail_au, scene.seed) == ("Comet", 0.25, 1)
+  expect (scene.dust.speed_m_s, scene.dust.lifetime_days) == (500.0, 60.0)
+  expect scene.outbursts[0].speed_m_s == 1000.0
+}
