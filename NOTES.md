@@ -13,6 +13,8 @@
 4. A night is never recommended when the comet lies within my glare angle of the sun.
 5. The longest tail comes first, and no night clear of the glare is passed over for a worse one.
 6. Grains come faster near the sun, and sunlight pushes the small ones farther out.
+7. A frame shows the view and the time that its name gives, and agrees with the printed list about
+   the glare angle, the ranks and the tails' lengths.
 
 ## Other rules that a user would notice
 - The sun is ours, and a day is 24 hours on any planet.

@@ -63,18 +63,35 @@ On four cores the example takes about 15 seconds, or 3 without frames. Ranking w
 takes 45 seconds and 1 GB, and frames of 8192 by 8192 need 6 GB.
 
 ## What's proved and what's tested
-Proved:
-- The gas tail lies on the line from the sun through the head, and no point of it is on the head's
-  sunward side. Painting it there is only tested.
-- Grains released equal grains still tracked plus grains retired, and a grain is retired only when
-  its lifetime is over.
-- No grain is tracked, or given a position to draw or measure, before its release.
-- A night is never recommended, in the list or on a frame, when its measured angle from the sun is
-  within the glare angle. Measuring that angle is only tested.
-- The longest measured tail comes first, no clear night is passed over for a worse one, and the list
-  is short only if too few nights are clear.
+Proved, and where each proof stops:
+- The gas tail is built from the comet's position at that moment and the scene's `gas_tail_au`. It
+  lies on the line from the sun through the head, and no point of it is on the head's sunward side.
+  Working out its length, and painting it there, are only tested.
+- Each grain that leaves the nucleus is counted as released. Grains released equal grains still
+  tracked plus grains retired, and a grain is retired only when its lifetime is over. How many
+  leave, and that the lifetime is the scene's, are only tested.
+- No grain is tracked, or given a position to draw or measure, before its release. That an outburst's
+  grains are released on its day is only tested.
+- A night is never listed when its measured angle from the sun is within the `--glare` that was
+  given. Night N is measured N days into the show. The measuring itself is only tested.
+- The longest measured tail comes first, listed nights that tie are in date order, and none is
+  listed twice. No clear night is passed over for a worse one, and the list is shorter than `--top`
+  only if too few nights are clear. Printing it is only tested.
+- When a frame's comet is measured to be within that same `--glare`, the only verdict that can be
+  written on it is "lost in the glare". The frames are given the same best nights as the list.
+  Looking up a frame's rank, and painting the words and the ring, are only tested.
+- A run with `--out` that succeeds has saved both views of every frame, each under its own view's
+  name, and frame N is drawn from the moment N times `--hours` into the show. Turning those into a
+  file's name and bytes is only tested.
 
-Only tested: the orbits and the push of sunlight (against small steps of Newton's law), the rate of
-release (against Kepler's second law), the timing of outbursts, the angles in the sky (against
-trigonometry), the dust tail's length, the pictures and the printed text. The ranges above are
-checked at run time, as the input is read.
+Only tested:
+- The orbits and the push of sunlight, against small steps of Newton's law.
+- The rate of release, against Kepler's second law, and the grains' sizes and speeds.
+- The angles in the sky, against trigonometry and an almanac's method, and the dust tail's length.
+- That the seed chooses the grains and the stars.
+- The pictures. Tests read the captions back from the saved files, and look for the sun, the ring,
+  the orbits and both tails at the pixels where they belong.
+- That a scene in range doesn't stop the command with a panic, on generated orbits and dust.
+
+The ranges above are checked at run time, as the input is read. That Kepler's equation was solved,
+and that the gas tail starts a sensible distance from the sun, are checked on every call.

@@ -51,7 +51,7 @@ pub fn Simulation.advance(edit self, time: Second) -> Snapshot {
   // What's drawn and measured has one speck for each grain that's still tracked.
   claim @cloud.released == result.dust.size + @cloud.retired
 
-  // The gas tail starts where the comet is now, and is as long as the scene asks.
+  // The gas tail is built from where the comet is now, and from the scene's length.
   claim identical(
     result.gas,
     GasTail(@scene.comet.motion_on(to_days(time)).position, @scene.gas_tail_au),
