@@ -144,3 +144,30 @@ test "dust that's twice as far from the head has to be four times as bright to b
     .is_near(z.atan().to_degrees(), 1e-9)
   expect seen_from(planet, [speck_above_comet(z, 0.99 * needed)]).dust_tail == 0.0
 }
+
+test "a grain that falls back past the sun doesn't stretch that night's tail to the sun" {
+  scene = Scene {
+    nights: 133,
+    comet: Orbit {
+      perihelion_au: 0.013,
+      eccentricity: 0.99,
+      inclination_deg: 126.0,
+      perihelion_day: 69.0,
+    },
+    planet: Orbit { perihelion_au: 1.0, eccentricity: 0.0, perihelion_argument_deg: 90.0 },
+    dust: Dust {
+      smallest_microns: 23.0,
+      largest_microns: 690.0,
+      grains_per_day: 20,
+      speed_m_s: 2000.0,
+      lifetime_days: 200.0,
+    },
+  }
+
+  // The comet is 102° from the sun, and only on night 132 is a grain so near the sun.
+  var simulation = Simulation(scene)
+  expect simulation.advance(132 * 86_400).dust.count(speck => speck.position.length() < 0.1) == 1
+  tonight = Sight.of(simulation.advance(132 * 86_400))
+  tomorrow = Sight.of(simulation.advance(133 * 86_400))
+  expect tonight.dust_tail.is_near(tomorrow.dust_tail, 3.0)
+}
