@@ -171,3 +171,18 @@ test "a grain that falls back past the sun doesn't stretch that night's tail to 
   tomorrow = Sight.of(simulation.advance(133 * 86_400))
   expect tonight.dust_tail.is_near(tomorrow.dust_tail, 3.0)
 }
+
+fn speck_of(x: Small, z: Small, light: F64) -> Speck {
+  Speck { position: xyz(F64(x), 0.0, F64(z)), light, radius_microns: 1.0 }
+}
+
+// A grain at the sun's surface has a light of 40,000, and grains can pass closer than that.
+test "no one grain, however bright, lengthens the tail more than doubling all the dust does" (
+  grains: List<(Small, Small, u8)>,
+  stray: (Small, Small, u32),
+) {
+  planet = xyz(1.0, 1.0, 0.0)
+  dust = grains.map(((x, z, light)) => speck_of(x, z, 1.0 + F64(light)))
+  with_stray = dust + [speck_of(stray.0, stray.1, 1.0 + F64(stray.2))]
+  expect seen_from(planet, with_stray).dust_tail <= seen_from(planet, dust + dust).dust_tail
+}
