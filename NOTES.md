@@ -28,6 +28,8 @@
 - Only age retires a grain. Grains don't hit the sun or the planet, and the planet doesn't pull them.
 - The gas tail isn't made of grains, and outbursts don't change it. It's twice `gas_tail_au` long at
   the sun, and shrinks with distance.
+- No grain supplies more than an eighth of the light that a dust tail's end needs to be seen, so
+  fewer than eight grains make no tail.
 - A tail's length is the angle from the head to its end, and not the length of its curve.
 - The view from above zooms to keep the sun, the planet and the comet in the picture. The view from
   the planet has north up and one field of view for the whole show, which suits the best night.

@@ -47,6 +47,10 @@ pub fn Sight.longer_tail(self) -> Degrees { max(@dust_tail, @gas_tail) }
 // One day's fresh dust, lit as at 1 AU, can just be seen when it has spread this far from the head.
 const visible_spread_au = 0.5
 
+// It takes this many grains to be seen, however bright they are. One that passes close to the sun
+// can outshine all the others, but it isn't a tail.
+const fewest_visible_grains = 8
+
 // Dust thins out and has no tip, so the tail ends where all the dust beyond is too faint to see.
 // Dust that's twice as far from the head covers four times the area, and counts a quarter as much.
 fn dust_tail_degrees(snapshot: Snapshot) -> Degrees {
@@ -60,7 +64,7 @@ fn dust_tail_degrees(snapshot: Snapshot) -> Degrees {
   faintest = snapshot.daily_light / visible_spread_au.powi(2)
   var beyond = 0.0
   for (degrees, brightness) in reverse specks {
-    beyond += brightness
+    beyond += min(brightness, faintest / F64(fewest_visible_grains))
     if beyond >= faintest { return degrees }
   }
 

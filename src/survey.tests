@@ -11,8 +11,9 @@ fn seen_from(planet: Vector, dust: List<Speck> = []) -> Sight {
   Sight.of(Snapshot { time: 0, planet, gas, dust, daily_light: 10.0 })
 }
 
-fn speck_above_comet(z: F64, light: F64) -> Speck {
-  Speck { position: xyz(1.0, 0.0, z), light, radius_microns: 1.0 }
+// Shares the light among just enough grains to be seen.
+fn puff_above_comet(z: F64, light: F64) -> List<Speck> {
+  List.filled(8, Speck { position: xyz(1.0, 0.0, z), light: light / 8.0, radius_microns: 1.0 })
 }
 
 test "a gas tail looks long from the side, and has no length from its end" {
@@ -23,14 +24,10 @@ test "a gas tail looks long from the side, and has no length from its end" {
 
 test "a dust tail ends where the rest is too faint to see" {
   planet = xyz(1.0, 1.0, 0.0)
-  stray = speck_above_comet(50.0, 4.0)
-  dust: List<Speck> = [
-    speck_above_comet(1.0, 39.999),
-    stray,
-    speck_above_comet(0.1, each(1.0, 1e6)),
-  ]
+  stray = puff_above_comet(50.0, 4.0)
+  dust = puff_above_comet(1.0, 39.999) + stray + puff_above_comet(0.1, each(1.0, 1e6))
   expect seen_from(planet, dust).dust_tail.is_near(45.0, 1e-9)
-  expect seen_from(planet, [stray]).dust_tail == 0.0
+  expect seen_from(planet, stray).dust_tail == 0.0
 }
 
 // Returns the angle between a triangle's sides a and b, by the law of cosines.
@@ -122,16 +119,22 @@ test "with two tilted ellipses, the angles in the sky match an almanac's" (
 
 type Small = Int where 0 <= it <= 9
 
-test "more dust never shortens the tail" (grains: List<(Small, Small, u8)>) {
+// Some grains in one place, each with the same light.
+type Clump { x: Small, z: Small, light: u8, others: Small }
+
+fn speck_of(x: Small, z: Small, light: F64) -> Speck {
+  Speck { position: xyz(F64(x), 0.0, F64(z)), light, radius_microns: 1.0 }
+}
+
+fn Clump.specks(self) -> List<Speck> {
+  List.filled(1 + @others, speck_of(@x, @z, 1.0 + F64(@light)))
+}
+
+test "more dust never shortens the tail" (clumps: List<Clump>) {
   planet = xyz(1.0, 1.0, 0.0)
   var dust = List<Speck>(), length = 0.0
-  for (x, z, light) in grains {
-    dust.push(Speck {
-      position: xyz(F64(x), 0.0, F64(z)),
-      light: 1.0 + F64(light),
-      radius_microns: 1.0,
-    })
-
+  for speck in clumps.flat_map(clump => clump.specks()) {
+    dust.push(speck)
     expect seen_from(planet, dust).dust_tail >= length
     length = seen_from(planet, dust).dust_tail
   }
@@ -140,9 +143,9 @@ test "more dust never shortens the tail" (grains: List<(Small, Small, u8)>) {
 test "dust that's twice as far from the head has to be four times as bright to be seen" {
   planet = xyz(1.0, 1.0, 0.0)
   (z, needed) = each((0.5, 10.0), (1.0, 40.0), (2.0, 160.0))
-  expect seen_from(planet, [speck_above_comet(z, needed)]).dust_tail
+  expect seen_from(planet, puff_above_comet(z, needed)).dust_tail
     .is_near(z.atan().to_degrees(), 1e-9)
-  expect seen_from(planet, [speck_above_comet(z, 0.99 * needed)]).dust_tail == 0.0
+  expect seen_from(planet, puff_above_comet(z, 0.99 * needed)).dust_tail == 0.0
 }
 
 test "a grain that falls back past the sun doesn't stretch that night's tail to the sun" {
@@ -172,17 +175,20 @@ test "a grain that falls back past the sun doesn't stretch that night's tail to 
   expect tonight.dust_tail.is_near(tomorrow.dust_tail, 3.0)
 }
 
-fn speck_of(x: Small, z: Small, light: F64) -> Speck {
-  Speck { position: xyz(F64(x), 0.0, F64(z)), light, radius_microns: 1.0 }
-}
-
 // A grain at the sun's surface has a light of 40,000, and grains can pass closer than that.
 test "no one grain, however bright, lengthens the tail more than doubling all the dust does" (
-  grains: List<(Small, Small, u8)>,
+  clumps: List<Clump>,
   stray: (Small, Small, u32),
 ) {
   planet = xyz(1.0, 1.0, 0.0)
-  dust = grains.map(((x, z, light)) => speck_of(x, z, 1.0 + F64(light)))
+  dust = clumps.flat_map(clump => clump.specks())
   with_stray = dust + [speck_of(stray.0, stray.1, 1.0 + F64(stray.2))]
   expect seen_from(planet, with_stray).dust_tail <= seen_from(planet, dust + dust).dust_tail
+}
+
+test "seven grains are too few to be seen, however bright they are" {
+  planet = xyz(1.0, 1.0, 0.0)
+  puff = puff_above_comet(1.0, 1e9)
+  expect seen_from(planet, puff).dust_tail.is_near(45.0, 1e-9)
+  expect seen_from(planet, puff.first_items(7)).dust_tail == 0.0
 }
