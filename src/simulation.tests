@@ -1,3 +1,4 @@
+import tasks
 import ./nucleus { Dust, Outburst }
 import ./orbit { Orbit }
 import ./samples { light_lantern, snapshot_on }
@@ -61,4 +62,15 @@ test "a day's fresh dust at 1 AU has the same brightness, however many grains it
   dust = Dust { ..light_lantern().dust, grains_per_day: each(200, 5000), lifetime_days: 1000.0 }
   snapshot = snapshot_on(1, Scene { ..circling_at(1.0), dust })
   expect (snapshot.dust.sum(speck => speck.light) / snapshot.daily_light).is_near(1.0, 0.01)
+}
+
+test "a leap of a year doesn't need memory for the grains that came and went on the way" {
+  // All the year's grains would take 23 MB, and a day's take 64 KB.
+  dust = Dust { ..light_lantern().dust, grains_per_day: 1000, lifetime_days: 1.0 }
+  scene = Scene { ..circling_at(1.0), dust }
+  tracked = tasks.isolated(limits: tasks.Limits { memory: 4 << 20 }, () => {
+    snapshot_on(365, scene).dust.size
+  })
+
+  expect 990 <= tracked <= 1010
 }
