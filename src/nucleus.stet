@@ -60,6 +60,9 @@ pub fn Nucleus.new(orbit: Orbit, dust: Dust, take outbursts: List<Outburst>, see
 
 // Returns the grains that are released between the previous call's time and `until`.
 pub fn Nucleus.release_until(edit self, until: Second) -> List<Grain> {
+  // They're all held at once, so a longer wait could fill memory with grains past their lifetime.
+  proved require until - @now <= seconds_per_day
+
   claim every grain in result { old @now <= grain.released_at < until }
   claim @now == max(old @now, until)
   claim result.size == Nucleus.launch.calls.size
