@@ -1,5 +1,5 @@
 // Plays a scene forward in time.
-import ./calendar { Second, to_days }
+import ./calendar { Second, seconds_per_day, to_days }
 import ./cloud { Cloud, Grain, Speck }
 import ./gas { GasTail }
 import ./geometry { Vector }
@@ -57,8 +57,13 @@ pub fn Simulation.advance(edit self, time: Second) -> Snapshot {
     GasTail(@scene.comet.motion_on(to_days(time)).position, @scene.gas_tail_au),
   )
 
-  fresh = @nucleus.release_until(time)
-  @cloud.advance(time, fresh)
+  // Old grains retire as each day passes, however far off `time` is.
+  while @cloud.now < time {
+    next = @cloud.now + min(time - @cloud.now, seconds_per_day)
+    fresh = @nucleus.release_until(next)
+    @cloud.advance(next, fresh)
+  }
+
   day = to_days(time)
   Snapshot {
     time,
