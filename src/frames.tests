@@ -2,6 +2,10 @@ import ./gas
 import ./geometry { Degrees }
 import ./nucleus { Dust, Outburst }
 import ./orbit { Orbit }
+import ./pictures { Picture }
+import ./samples { light_lantern, snapshot_on }
+import ./scene { NightNumber }
+import ./simulation { Snapshot }
 import ./survey { Night, Sight }
 
 type SmallSide = Int where 1 <= it <= 24
@@ -36,4 +40,33 @@ test "any two orbits can be drawn, with a real amount of light in every pixel" (
       }
     }
   }
+}
+
+type NameLength = Int where 1 <= it <= 120
+type WideEnough = Int where 340 <= it <= 500
+type HourOfDay = Int where 0 <= it <= 23
+
+test "whatever the comet's name, both views say which night it is, beside the whole verdict" (
+  length: NameLength,
+  width: WideEnough,
+  night: NightNumber,
+  hour: HourOfDay,
+  glare: Degrees,
+) {
+  scene = Scene { ..light_lantern(), name: "é".repeat(length) }
+  snapshot = Snapshot { ..snapshot_on(0), time: night * 86_400 + hour * 3600 }
+  tonight = Night { number: night, sight: Sight.of(snapshot) }
+  screen = Screen { width, height: 100 }
+  above = Picture.parse(above_view.draw(scene, screen, snapshot).ppm()).captions(1)
+  view = SkyView([tonight], [tonight], glare, 1)
+  sky = Picture.parse(view.draw(scene, screen, snapshot).ppm()).captions(1)
+
+  when = if hour == 0 { ", NIGHT {night}" } else { ", NIGHT {night} +{hour}H" }
+  for captions in [above, sky] {
+    expect captions.top_left.starts_with("?".repeat(min(length, 10)))
+    expect captions.top_left.ends_with(when)
+  }
+
+  rank = if hour == 0 { "BEST NIGHTS: NO. 1" } else { "" }
+  expect sky.top_right == if tonight.sight.to_sun <= glare { "LOST IN THE GLARE" } else { rank }
 }
