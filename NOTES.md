@@ -36,4 +36,6 @@
 - Frames are numbered from 0000, which is day 0. A run replaces frames with the same names, and
   removes none that an earlier, longer run left.
 - Captions are in capitals, and a character that the font lacks is shown as a question mark.
+- A name that would crowd out the night or the verdict is cut short, and ends in three dots. In a
+  frame less than 340 pixels wide, captions may still overlap.
 - A scene with an unknown field is refused.

@@ -1,7 +1,7 @@
 // The view from the north, down onto the orbits.
 import ./camera { Camera, Screen }
 import ./canvas { Canvas, Light, Point, rgb }
-import ./captions { caption, faint_ink, label, title }
+import ./captions { caption, faint_ink, label, write_title }
 import ./geometry { Vector, sun }
 import ./orbit { Orbit }
 import ./scene { Scene }
@@ -26,7 +26,7 @@ pub fn draw(scene: Scene, screen: Screen, snapshot: Snapshot) -> Canvas {
   label(edit canvas, home_at, "home")
 
   paint_comet(edit canvas, camera, snapshot)
-  caption(edit canvas, :top_left, title(scene.name, snapshot.time))
+  write_title(edit canvas, scene.name, snapshot.time)
   caption(edit canvas, :bottom_left, "{snapshot.dust.size.with_commas()} grains")
   across = F64(screen.width) / camera.scale
   caption(edit canvas, :bottom_right, "{across.to_fixed(1)} AU across", faint_ink)

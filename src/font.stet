@@ -27,6 +27,9 @@ fn read_glyphs() -> Map<Char, List<Text>> {
 // Returns the width in pixels, if each dot is `scale` pixels wide.
 pub fn text_width(text: Str, scale: Int) -> Int { (text.char_count() * advance - 1) * scale }
 
+// Returns how many characters fit in `width` pixels.
+pub fn characters_in(width: Int, scale: Int) -> Int { (width / scale + 1) / advance }
+
 pub fn write(edit canvas: Canvas, text: Str, left: Int, top: Int, scale: Int, light: Light) {
   require scale >= 1
 

@@ -67,6 +67,12 @@ test "whatever the comet's name, both views say which night it is, beside the wh
     expect captions.top_left.ends_with(when)
   }
 
-  rank = if hour == 0 { "BEST NIGHTS: NO. 1" } else { "" }
-  expect sky.top_right == if tonight.sight.to_sun <= glare { "LOST IN THE GLARE" } else { rank }
+  if tonight.sight.to_sun <= glare {
+    expect sky.top_right == "LOST IN THE GLARE"
+  } else if hour == 0 {
+    expect sky.top_right == "BEST NIGHTS: NO. 1"
+  } else {
+    // With no verdict, the title may reach this corner, as it does from above.
+    expect (sky.top_left, sky.top_right) == (above.top_left, above.top_right)
+  }
 }

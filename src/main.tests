@@ -196,7 +196,7 @@ test "a long name is cut short, and leaves the night and the verdict readable" w
     write_file("scene.json", light_lantern_json().replace("Comet Lantern", name))
     expect run_command("scene.json -o show --hours 1728").exit_code == 0
     sky = captions_of("sky", 1, dot: 2)
-    expect sky.top_left == "COMET C/2027 A1 (TSUCHINSHAN-ATLAS), THE GRE..., NIGHT 72"
+    expect sky.top_left == "COMET C/2027 A1 (TSUCHINSHAN-ATLAS), THE GR..., NIGHT 72"
     expect sky.top_right == "BEST NIGHTS: NO. 1"
 
     // There's no verdict in this view, so the whole name fits.

@@ -2,7 +2,7 @@
 import ./calendar { Second, seconds_per_day }
 import ./camera { Camera, Screen }
 import ./canvas { Canvas, rgb, xy }
-import ./captions { caption, faint_ink, title }
+import ./captions { caption, faint_ink, write_title }
 import ./geometry { Degrees, Vector, degrees_apart, sun }
 import ./ranking { is_in_glare }
 import ./scene { Scene }
@@ -45,8 +45,9 @@ pub fn SkyView.draw(self, scene: Scene, screen: Screen, snapshot: Snapshot) -> C
 
   sight = Sight.of(snapshot)
   tails = "dust {sight.dust_tail.to_fixed(1)}°  gas {sight.gas_tail.to_fixed(1)}°"
-  caption(edit canvas, :top_left, title(scene.name, snapshot.time))
-  caption(edit canvas, :top_right, @verdict(snapshot.time, sight), rgb(4.0, 1.2, 0.1))
+  verdict = @verdict(snapshot.time, sight)
+  write_title(edit canvas, scene.name, snapshot.time, verdict)
+  caption(edit canvas, :top_right, verdict, rgb(4.0, 1.2, 0.1))
   caption(edit canvas, :bottom_left, "{tails}  from sun {sight.to_sun.to_fixed(1)}°")
   caption(edit canvas, :bottom_right, "field {@field}°", faint_ink)
   canvas
