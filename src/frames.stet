@@ -47,5 +47,7 @@ spec fn was_drawn(canvas: Canvas, view: Str, time: Int) -> Bool {
 
 // A frame can be drawn again, so it isn't worth waiting for the disk.
 fn save(folder: Path, view: Str, frame: Int, canvas: Canvas) {
+  claim if succeeds { io.save returned _ }
+
   io.save("{folder}/{view}-{frame.zero_pad(4)}.ppm", canvas.ppm(), durable: false)
 }

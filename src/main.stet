@@ -51,6 +51,15 @@ fn run(options: Options) {
     last report(_, listed, _) returned _ and identical(view.best[..], listed)
   }
 
+  // The frames show the scene that was ranked, with the user's size and hours.
+  claim before frames.save_all(_, shown, _, screen, hours) {
+    last Survey.of(ranked) returned _
+      and identical(shown, ranked)
+      and (screen.width, screen.height, hours) == (options.width, options.height, options.hours)
+  }
+
+  claim if succeeds and options.out is not none { frames.save_all returned _ }
+
   scene = Scene.parse(io.read(options.scene.path()))
   survey = Survey.of(scene)
   best = best_nights(survey.nights, options.glare, options.top)
@@ -63,6 +72,15 @@ fn run(options: Options) {
 }
 
 fn main() -> u8 {
+  // The options are run as they were given, and the exit code is 0 only if that succeeded.
+  claim before run(options) {
+    last cli.read<Options> returned given and identical(options, given)
+  }
+
+  claim if result == 0 {
+    after cli.read<Options> returned _ { run returned _ }
+  }
+
   options = cli.read<Options>("comet") catch e { return cli.report(e) }
   run(options) catch failure {
     return match failure {
