@@ -6,7 +6,7 @@ import ./geometry { Vector }
 import ./nucleus { Nucleus }
 import ./scene { Scene }
 
-pub type Simulation { scene: Scene, nucleus: Nucleus, pub readonly cloud: Cloud }
+pub type Simulation { pub readonly scene: Scene, nucleus: Nucleus, pub readonly cloud: Cloud }
   claim @nucleus.now == @cloud.now
 
 // Where everything is at one moment.
@@ -33,6 +33,8 @@ pub fn dust_landmark(scene: Scene, time: Second) -> Vector {
 }
 
 pub fn Simulation.new(scene: Scene) -> Simulation {
+  claim identical(result.scene, scene) and result.cloud.lifetime == scene.dust.lifetime()
+
   Simulation {
     scene,
     nucleus: Nucleus(scene.comet, scene.dust, scene.outbursts, scene.seed),
@@ -56,6 +58,11 @@ pub fn Simulation.advance(edit self, time: Second) -> Snapshot {
     result.gas,
     GasTail(@scene.comet.motion_on(to_days(time)).position, @scene.gas_tail_au),
   )
+
+  // It's seen from where the planet is now.
+  claim identical(result.planet, @scene.planet.motion_on(to_days(time)).position)
+
+  claim identical(@scene, old @scene) and @cloud.lifetime == old @cloud.lifetime
 
   // Old grains retire as each day passes, however far off `time` is.
   while @cloud.now < time {

@@ -2,6 +2,7 @@
 import parallel
 import ./calendar { seconds_per_day }
 import ./geometry { Degrees, degrees_apart, sun }
+import ./nucleus { Nucleus }
 import ./scene { NightNumber, Scene }
 import ./simulation { Simulation, Snapshot }
 
@@ -24,6 +25,14 @@ pub fn Survey.of(scene: Scene) -> Survey {
   claim result.nights.size == scene.nights
   claim every index, night in result.nights { night.number == index + 1 }
   claim before Sight.of(snapshot) { snapshot.time == (Sight.of.calls.size + 1) * 86_400 }
+
+  // Each night keeps its own measurement.
+  claim Sight.of.calls.size == scene.nights
+  claim every index, night in result.nights { identical(night.sight, Sight.of.calls[index].result) }
+
+  // The counts are of every grain that left the nucleus, and of those seen on the last night.
+  claim result.released == Nucleus.launch.calls.size
+  claim last Sight.of(snapshot) returned _ and result.tracked == snapshot.dust.size
 
   var simulation = Simulation(scene), nights = List<Night>()
   for number in 1..=scene.nights {
