@@ -65,25 +65,72 @@ pub fn Nucleus.release_until(edit self, until: Second) -> List<Grain> {
 
   claim every grain in result { old @now <= grain.released_at < until }
   claim @now == max(old @now, until)
+  claim identical(@outbursts, old @outbursts)
   claim result.size == Nucleus.launch.calls.size
+
+  // No outburst is missed, cut short or put off.
+  claim every outburst in old @outbursts {
+    if old @now <= outburst.time() < until { has_released(result, outburst) }
+  }
 
   var grains = List<Grain>()
   while @now < until {
+    invariant every outburst in old @outbursts {
+      if old @now <= outburst.time() < @now { has_released(grains, outburst) }
+    }
+
     start = @now
     length = min(tick_seconds, until - start)
-    for _ in 0..@count_due(start, length) {
-      released_at = start + @rng.below(length)
-      grains.push(@launch(released_at, @dust.speed_m_s))
-    }
-
-    for outburst in @outbursts.filter(outburst => 0 <= outburst.time() - start < length) {
-      for _ in 0..outburst.grains { grains.push(@launch(outburst.time(), outburst.speed_m_s)) }
-    }
-
+    grains.append(@release_steadily(start, length))
+    grains.append(@release_outbursts(start, length))
     @now = start + length
   }
 
   grains
+}
+
+fn Nucleus.release_steadily(edit self, start: Second, length: Int) -> List<Grain> {
+  claim every grain in result { 0 <= grain.released_at - start < length }
+  claim result.size == Nucleus.launch.calls.size
+
+  var grains = List<Grain>()
+  for _ in 0..@count_due(start, length) {
+    released_at = start + @rng.below(length)
+    grains.push(@launch(released_at, @dust.speed_m_s))
+  }
+
+  grains
+}
+
+fn Nucleus.release_outbursts(edit self, start: Second, length: Int) -> List<Grain> {
+  claim every grain in result { 0 <= grain.released_at - start < length }
+  claim result.size == Nucleus.launch.calls.size
+  claim every outburst in old @outbursts {
+    if 0 <= outburst.time() - start < length { has_released(result, outburst) }
+  }
+
+  var grains = List<Grain>()
+  due = @outbursts.filter(outburst => 0 <= outburst.time() - start < length)
+  for at, outburst in due {
+    invariant every done in due[..at] { has_released(grains, done) }
+
+    grains.append(@release_outburst(outburst))
+  }
+
+  grains
+}
+
+fn Nucleus.release_outburst(edit self, outburst: Outburst) -> List<Grain> {
+  claim every grain in result { grain.released_at == outburst.time() }
+  claim result.size == outburst.grains == Nucleus.launch.calls.size
+
+  var grains = List<Grain>()
+  for _ in 0..outburst.grains { grains.push(@launch(outburst.time(), outburst.speed_m_s)) }
+  grains
+}
+
+spec fn has_released(grains: [Grain], outburst: Outburst) -> Bool {
+  grains.count(grain => grain.released_at == outburst.time()) >= outburst.grains
 }
 
 // Ice boils off in proportion to the sunlight on it, and takes the dust along.
