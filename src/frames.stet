@@ -47,7 +47,7 @@ spec fn was_drawn(canvas: Canvas, view: Str, time: Int) -> Bool {
 
 // A frame can be drawn again, so it isn't worth waiting for the disk.
 fn save(folder: Path, view: Str, frame: Int, canvas: Canvas) {
-  claim if succeeds { io.save returned _ }
+  claim if succeeds { io.save returned _ and io.save never failed }
 
   io.save("{folder}/{view}-{frame.zero_pad(4)}.ppm", canvas.ppm(), durable: false)
 }

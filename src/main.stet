@@ -77,6 +77,7 @@ fn main() -> u8 {
     last cli.read<Options> returned given and identical(options, given)
   }
 
+  claim cli.read<Options> called
   claim if result == 0 {
     after cli.read<Options> returned _ { run returned _ }
   }
