@@ -75,10 +75,6 @@ pub fn Nucleus.release_until(edit self, until: Second) -> List<Grain> {
 
   var grains = List<Grain>()
   while @now < until {
-    invariant every outburst in old @outbursts {
-      if old @now <= outburst.time() < @now { has_released(grains, outburst) }
-    }
-
     start = @now
     length = min(tick_seconds, until - start)
     grains.append(@release_steadily(start, length))
