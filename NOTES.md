@@ -1,10 +1,25 @@
 # Notes
 
 ## Open questions
-- The spec doesn't say which tail's length ranks a night. It's whichever looks longer that night,
-  and both are printed.
-- The spec doesn't say where a dust tail ends. It ends where the dust beyond is too faint to see,
-  so that a stray grain doesn't lengthen it and more dust never shortens it.
+- Which tail's length ranks a night? It's whichever looks longer that night, and both are printed.
+  It could be the dust's alone, or the presenter's choice.
+- Where does a dust tail end? It ends where the dust beyond is too faint to see, so that a stray
+  grain doesn't lengthen it and more dust never shortens it. The frames show fainter dust than that:
+  the example's night 110 is measured at 19°, and its picture shows more than twice as much. Dust
+  that's inside the glare counts too, so a thin trail back to the sun can win. The measure could
+  follow the picture's exposure, and leave out the glare.
+- Must the comet be clear of the glare all night? A night is judged at one instant. The example's
+  night 54 is 15.23° from the sun and can be listed, though it's within 15° six hours later. The
+  hours around it could be checked too, given the length of a night.
+- Should there be dust on day 0? There's none, so a show should start some weeks before perihelion.
+  Started on its day 65, the example recommends old night 66 in place of 71. The dust could be run
+  for one lifetime before the show, and those grains counted as released.
+- Should a scene with too many grains be refused? None is. A billion a day is in range, and took
+  5 GB in its first 30 seconds with no message. The total could be estimated first, given a limit.
+- Should a run remove the frames that an earlier, longer run left in its folder? It removes none, so
+  a player goes on into the old show. It could remove them, or refuse such a folder.
+- Should frames' names sort in order past 9999? They don't: sky-10000.ppm sorts before sky-1001.ppm.
+  A long show could use more digits throughout, but then one pattern wouldn't fit every show.
 
 ## Rules that must always hold
 1. The gas tail always points away from the sun.
@@ -21,7 +36,6 @@
 - A night is one instant, seen from the planet's center. There's no horizon, moon or weather.
 - The glare angle is measured from the sun's center to the comet's head.
 - Nights whose tails tie are listed earliest first.
-- There's no dust on day 0, so a show should start some weeks before perihelion.
 - Each doubling of the radius gets as many grains as any other. Small grains leave faster, in any
   direction, and all leave faster near the sun.
 - An outburst's day is rounded up to a whole second, which must still be before the last night.
@@ -33,8 +47,7 @@
 - A tail's length is the angle from the head to its end, and not the length of its curve.
 - The view from above zooms to keep the sun, the planet and the comet in the picture. The view from
   the planet has north up and one field of view for the whole show, which suits the best night.
-- Frames are numbered from 0000, which is day 0. A run replaces frames with the same names, and
-  removes none that an earlier, longer run left.
+- Frames are numbered from 0000, which is day 0. A run replaces files with the same names.
 - Captions are in capitals, and a character that the font lacks is shown as a question mark.
 - A name that would crowd out the night or the verdict is cut short, and ends in three dots. In a
   frame less than 340 pixels wide, captions may still overlap.

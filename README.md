@@ -27,7 +27,8 @@ orbits, and `sky-0071.ppm` is the view from the planet, with a ring at the glare
 | `--hours N` | 24 | The time between frames. It doesn't change the ranking |
 | `--width N`, `--height N` | 960, 540 | A frame's size in pixels, up to 8192 |
 
-It exits with 1 if a file can't be read or saved, and with 2 for a wrong option or scene.
+It exits with 1 if a file can't be read or saved, and with 2 for a wrong option or scene. If the list
+can't be printed it exits with 101, or at once with 141 if the pipe was closed.
 
 ## The scene
 A scene is a JSON file, such as [examples/lantern.json](examples/lantern.json). The show starts on
@@ -60,7 +61,8 @@ day 0, and night N is N days later. A field with no default is required.
 | `speed_m_s` | 1,000 | 0 to 10,000 | As in `dust` |
 
 On four cores the example takes about 15 seconds, or 3 without frames. Ranking with 8 million grains
-takes 45 seconds and 1 GB, and frames of 8192 by 8192 need 6 GB.
+takes 45 seconds and 1 GB, and frames of 8192 by 8192 need 6 GB. Nothing limits the total of grains,
+so a scene that's in range can still run out of memory.
 
 ## What's proved and what's tested
 Proved, and where each proof stops:
@@ -68,26 +70,30 @@ Proved, and where each proof stops:
   lies on the line from the sun through the head, and no point of it is on the head's sunward side.
   Working out its length, and painting it there, are only tested.
 - Each grain that leaves the nucleus is counted as released. Grains released equal grains still
-  tracked plus grains retired, and a grain is retired only when its lifetime is over. How many
-  leave, and that the lifetime is the scene's, are only tested.
-- No grain is tracked, or given a position to draw or measure, before its release. That an outburst's
-  grains are released on its day is only tested.
+  tracked plus grains retired, and a grain is retired only when the scene's lifetime is over. How
+  many leave steadily, and turning days into seconds, are only tested.
+- No grain is tracked, or given a position to draw or measure, before its release.
+- At each outburst's moment, at least its number of grains is released. That the nucleus is given
+  the scene's outbursts, and that two at one moment add up, are only tested.
 - A night is never listed when its measured angle from the sun is within the `--glare` that was
-  given. Night N is measured N days into the show. The measuring itself is only tested.
+  given. Night N has the angles that were measured N days into the show, from where the planet then
+  was. The measuring itself is only tested.
 - The longest measured tail comes first, listed nights that tie are in date order, and none is
   listed twice. No clear night is passed over for a worse one, and the list is shorter than `--top`
   only if too few nights are clear. Printing it is only tested.
 - When a frame's comet is measured to be within that same `--glare`, the only verdict that can be
   written on it is "lost in the glare". The frames are given the same best nights as the list.
   Looking up a frame's rank, and painting the words and the ring, are only tested.
-- A run with `--out` that succeeds has saved both views of every frame, each under its own view's
-  name, and frame N is drawn from the moment N times `--hours` into the show. Turning those into a
-  file's name and bytes is only tested.
+- A run with `--out` that exits with 0 has saved both views of every frame, each under its own
+  view's name, and frame N is drawn from the moment N times `--hours` into the show. Turning those
+  into a file's name and bytes, in the right folder, is only tested.
 
 Only tested:
 - The orbits and the push of sunlight, against small steps of Newton's law.
 - The rate of release, against Kepler's second law, and the grains' sizes and speeds.
-- The angles in the sky, against trigonometry and an almanac's method, and the dust tail's length.
+- The angles in the sky, against trigonometry and an almanac's method, and the dust tail's length,
+  which one stray grain can't set.
+- That frames far apart don't need memory for all the grains between them.
 - That the seed chooses the grains and the stars.
 - The pictures. Tests read the captions back from the saved files, and look for the sun, the ring,
   the orbits and both tails at the pixels where they belong.
