@@ -203,3 +203,61 @@ test "a long name is cut short, and leaves the night and the verdict readable" w
     expect captions_of("above", 1, dot: 2).top_left == "{name.upper_ascii()}, NIGHT 72"
   })
 }
+
+// The comet circles at 0.7 AU, where it releases 204.08 grains a day.
+const circling_json = `
+  {
+    "nights": 2,
+    "comet": { "perihelion_au": 0.7, "eccentricity": 0, "perihelion_argument_deg": 60 },
+    "planet": { "perihelion_au": 1, "eccentricity": 0 },
+    "dust": {
+      "smallest_microns": 10, "largest_microns": 10,
+      "grains_per_day": 100, "speed_m_s": 0, "lifetime_days": 10
+    }
+  }
+  `
+
+// The comet passed close to the sun 12 days before the show, and its dust trails back that way.
+const departing_json = `
+  {
+    "nights": 1,
+    "comet": {
+      "perihelion_au": 0.1, "eccentricity": 1, "inclination_deg": 10,
+      "perihelion_argument_deg": 260, "perihelion_day": -12
+    },
+    "planet": { "perihelion_au": 1, "eccentricity": 0 },
+    "dust": {
+      "smallest_microns": 10, "largest_microns": 10,
+      "grains_per_day": 520, "speed_m_s": 0, "lifetime_days": 30
+    }
+  }
+  `
+
+test "dust from before the show is measured, retired and counted" with scenarios {
+  expected = """
+    Rank  Night  Dust tail  Gas tail  From sun
+       1      1      0.11°    18.48°    42.88°
+       2      2      0.11°    18.24°    42.75°
+
+    Nights lost within 15° of the sun: 0 of 2
+    Grains: 2448 released = 2040 still tracked + 408 retired
+    """
+  with_tool(() => {
+    write_file("scene.json", circling_json)
+    expect run_command("scene.json") == CommandResult { stdout: expected + "\n" }
+  })
+}
+
+test "a show that opens after perihelion has the dust that was shed there" with scenarios {
+  expected = """
+    Rank  Night  Dust tail  Gas tail  From sun
+       1      1      4.64°    41.92°    24.43°
+
+    Nights lost within 0° of the sun: 0 of 1
+    Grains: 310116 released = 308908 still tracked + 1208 retired
+    """
+  with_tool(() => {
+    write_file("scene.json", departing_json)
+    expect run_command("scene.json --glare 0") == CommandResult { stdout: expected + "\n" }
+  })
+}
