@@ -74,3 +74,51 @@ test "a leap of a year doesn't need memory for the grains that came and went on 
 
   expect 990 <= tracked <= 1010
 }
+
+type FewDays = F64 where 0.0 <= it <= 12.0
+type FewHours = Int where 0 <= it <= 200
+type NearSun = F64 where 0.3 <= it <= 2.0
+
+test "a comet has as much dust, and is framed alike, however late the show opens" (
+  orbit: Orbit,
+  perihelion_au: NearSun,
+  lifetime_days: FewDays,
+  delay: FewHours,
+  hour: FewHours,
+) {
+  comet = Orbit { ..orbit, perihelion_au, perihelion_day: 3.0 }
+  dust = Dust { ..light_lantern().dust, grains_per_day: 10, lifetime_days }
+  early = Scene { ..light_lantern(), comet, dust, outbursts: [] }
+  late = Scene { ..early, comet: Orbit { ..comet, perihelion_day: 3.0 - F64(delay) / 24.0 } }
+  (early_time, late_time) = ((delay + hour) * 3600, hour * 3600)
+
+  // A grain may fall on either side of each end of the lifetime.
+  var first = Simulation(early), second = Simulation(late)
+  expect (first.advance(early_time).dust.size - second.advance(late_time).dust.size).abs() <= 2
+  expect (dust_landmark(early, early_time) - dust_landmark(late, late_time)).length() < 1e-9
+}
+
+test "the count of grains starts one lifetime before day 0, and none is tracked early" (
+  lifetime_days: FewDays,
+  hour: FewHours,
+) {
+  dust = Dust { ..light_lantern().dust, grains_per_day: 1000, lifetime_days }
+  var simulation = Simulation(Scene { ..circling_at(1.0), dust })
+  tracked = simulation.advance(hour * 3600).dust.size
+  cloud = simulation.cloud
+
+  // The last grain may still be owed, and the lifetime is rounded up to a whole second.
+  expect -1.001 < F64(cloud.released) - 1000.0 * (lifetime_days + F64(hour) / 24.0) < 0.012
+  expect cloud.released == tracked + cloud.retired
+  expect cloud.grains.all(grain => grain.released_at < hour * 3600)
+}
+
+test "for any lifetime, a moment looks the same whichever were looked at before it" (
+  lifetime_days: FewDays,
+  hours: List<FewHours>,
+) {
+  scene = Scene { ..circling_at(0.7), dust: Dust { ..light_lantern().dust, lifetime_days } }
+  var stepping = Simulation(scene)
+  for hour in hours.sorted() { _ = stepping.advance(hour * 3600) }
+  expect stepping.advance(9 * 86_400) == snapshot_on(9, scene)
+}
