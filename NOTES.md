@@ -11,9 +11,6 @@
 - Must the comet be clear of the glare all night? A night is judged at one instant. The example's
   night 54 is 15.23° from the sun and can be listed, though it's within 15° six hours later. The
   hours around it could be checked too, given the length of a night.
-- Should there be dust on day 0? There's none, so a show should start some weeks before perihelion.
-  Started on its day 65, the example recommends old night 66 in place of 71. The dust could be run
-  for one lifetime before the show, and those grains counted as released.
 - Should a scene with too many grains be refused? None is. A billion a day is in range, and took
   5 GB in its first 30 seconds with no message. The total could be estimated first, given a limit.
 - Should a run remove the frames that an earlier, longer run left in its folder? It removes none, so
@@ -23,8 +20,8 @@
 
 ## Rules that must always hold
 1. The gas tail always points away from the sun.
-2. Grains released equal grains still tracked plus grains retired.
-3. No grain appears before its release.
+2. Grains released equal grains still tracked plus grains retired, counting those from before day 0.
+3. No grain appears before its release, even if that was before day 0.
 4. A night is never recommended when the comet lies within my glare angle of the sun.
 5. The longest tail comes first, and no night clear of the glare is passed over for a worse one.
 6. Grains come faster near the sun, and sunlight pushes the small ones farther out.
@@ -39,6 +36,7 @@
 - Each doubling of the radius gets as many grains as any other. Small grains leave faster, in any
   direction, and all leave faster near the sun.
 - An outburst's day is rounded up to a whole second, which must still be before the last night.
+- `lifetime_days` is rounded up to a whole second too, so the dust starts on a whole second.
 - Only age retires a grain. Grains don't hit the sun or the planet, and the planet doesn't pull them.
 - The gas tail isn't made of grains, and outbursts don't change it. It's twice `gas_tail_au` long at
   the sun, and shrinks with distance.

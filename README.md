@@ -9,12 +9,12 @@ nights when they look longest from a moving planet.
 prints
 
     Rank  Night  Dust tail  Gas tail  From sun
-       1     71     53.36°    31.46°    34.41°
-       2     72     53.28°    30.00°    36.12°
-       3     70     53.11°    32.98°    32.63°
+       1     71     53.43°    31.46°    34.41°
+       2     72     53.39°    30.00°    36.12°
+       3     70     53.36°    32.98°    32.63°
 
     Nights lost within 15° of the sun: 7 of 120
-    Grains: 573478 released = 206662 still tracked + 366816 retired
+    Grains: 613495 released = 206661 still tracked + 406834 retired
 
 and saves two PPM frames for each night (about 380 MB in all). `above-0071.ppm` looks down on the
 orbits, and `sky-0071.ppm` is the view from the planet, with a ring at the glare angle.
@@ -32,7 +32,8 @@ can't be printed it exits with 101, or at once with 141 if the pipe was closed.
 
 ## The scene
 A scene is a JSON file, such as [examples/lantern.json](examples/lantern.json). The show starts on
-day 0, and night N is N days later. A field with no default is required.
+day 0, and night N is N days later. The comet has been shedding dust since `lifetime_days` before
+day 0, and those grains count like any others. A field with no default is required.
 
 | Field | Default | Range | Meaning |
 |-|-|-|-|

@@ -2,6 +2,9 @@
 
 pub type Second = Int where it >= 0
 
+// A second that may come before the show, when the comet is already shedding dust.
+pub type Instant = Int
+
 pub const seconds_per_hour = 3600
 pub const seconds_per_day = 86_400
 

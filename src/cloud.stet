@@ -1,15 +1,15 @@
 // The dust grains in flight, and the count of those that have come and gone.
 import parallel
-import ./calendar { Second, to_days }
+import ./calendar { Instant, Second, to_days }
 import ./geometry { Vector }
 import ./orbit { Motion, sun_gravity }
 
-pub data Grain { released_at: Second, start: Motion, radius_microns: F64 }
+pub data Grain { released_at: Instant, start: Motion, radius_microns: F64 }
 
 // For a grain of this radius and the density of water, sunlight's push equals the sun's pull.
 const weightless_microns = 0.57
 
-pub fn Grain.position_at(self, now: Second) -> Vector {
+pub fn Grain.position_at(self, now: Instant) -> Vector {
   // Nothing can draw or measure a grain before its release, since it has no position until then.
   proved require @released_at <= now
 
@@ -23,7 +23,7 @@ pub data Speck { position: Vector, light: F64, radius_microns: F64 }
 
 pub type Cloud {
   pub readonly lifetime: Second,
-  pub readonly now: Second = 0,
+  pub readonly now: Instant,
   pub readonly grains: List<Grain> = [],
   pub readonly released: Int = 0,
   pub readonly retired: Int = 0,
@@ -34,10 +34,10 @@ pub type Cloud {
   // No grain is tracked before its release, or past its lifetime.
   claim every grain in @grains { grain.released_at <= @now < grain.released_at + @lifetime }
 
-pub fn Cloud.new(lifetime: Second) -> Cloud {
+pub fn Cloud.new(lifetime: Second, now: Instant) -> Cloud {
   claim result.released == 0 and result.retired == 0
 
-  Cloud { lifetime }
+  Cloud { lifetime, now }
 }
 
 // Moves on to `now`. `fresh` has the grains that were released on the way.
@@ -54,12 +54,12 @@ pub fn Cloud.advance(edit self, now: Second, fresh: [Grain]) {
     (old @grains + fresh).filter(grain => now - grain.released_at < @lifetime),
   )
 
-  lifetime = @lifetime
+  cutoff = now - @lifetime
   @now = now
   @released += fresh.size
   @grains.extend(fresh)
-  @retired += @grains.count(grain => now - grain.released_at >= lifetime)
-  @grains.retain(grain => now - grain.released_at < lifetime)
+  @retired += @grains.count(grain => grain.released_at <= cutoff)
+  @grains.retain(grain => grain.released_at > cutoff)
 }
 
 pub fn Cloud.specks(self) -> List<Speck> {

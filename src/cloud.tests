@@ -8,7 +8,7 @@ fn grain_at(released_at: Second, radius_microns: F64 = 1.0) -> Grain {
 }
 
 test "a grain is tracked from its release to the last second of its life" {
-  var cloud = Cloud(100)
+  var cloud = Cloud(100, 0)
   cloud.advance(10, [grain_at(5), grain_at(10)])
   expect cloud.specks()[1].position == grain_at(10).start.position
   expect cloud.specks()[1].light.is_near(4.0, 1e-6)
@@ -21,7 +21,7 @@ test "a grain is tracked from its release to the last second of its life" {
 }
 
 test "a grain that comes and goes between two looks is still counted" {
-  var cloud = Cloud(100)
+  var cloud = Cloud(100, 0)
   cloud.advance(1000, [grain_at(5)])
   expect (cloud.released, cloud.grains.size, cloud.retired) == (1, 0, 1)
 }
@@ -44,7 +44,7 @@ test "a grain of 0.57 microns flies straight" {
 }
 
 test "a grain fades evenly through its life, and is lit by the sun where it is now" {
-  var cloud = Cloud(4 * ten_days)
+  var cloud = Cloud(4 * ten_days, 0)
   cloud.advance(4 * ten_days, [grain_at(ten_days, 2.0)])
   speck = cloud.specks()[0]
   expect speck.position == grain_at(ten_days, 2.0).position_at(4 * ten_days)

@@ -28,7 +28,11 @@ test "any two orbits can be drawn, with a real amount of light in every pixel" (
     gas_tail_au,
   }
 
-  var simulation = Simulation(scene)
+  // The cameras aim by the whole lifetime, but shedding for all of it could take billions of
+  // grains. This sheds at most 2,000 before the show, and lets the outburst last the hour.
+  affordable = min(2000.0 * comet.perihelion_au.powi(2), 100.0)
+  brief = Dust { ..scene.dust, lifetime_days: min(dust.lifetime_days, affordable) }
+  var simulation = Simulation(Scene { ..scene, dust: brief })
   snapshot = simulation.advance(seconds_per_hour)
   sky = SkyView([Night { number: 1, sight: Sight.of(snapshot) }], [], glare, 1)
   screen = Screen { width: size.0, height: size.1 }

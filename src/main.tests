@@ -14,12 +14,12 @@ test "the report has the best nights, the nights lost to glare and the count of 
     with scenarios {
   expected = """
     Rank  Night  Dust tail  Gas tail  From sun
-       1     72     53.87°    30.00°    36.12°
-       2     73     52.94°    28.60°    37.76°
-       3     70     52.60°    32.98°    32.63°
+       1     74     53.87°    27.27°    39.33°
+       2     73     53.78°    28.60°    37.76°
+       3     72     53.62°    30.00°    36.12°
 
     Nights lost within 15° of the sun: 7 of 120
-    Grains: 5734 released = 2066 still tracked + 3668 retired
+    Grains: 6134 released = 2066 still tracked + 4068 retired
     """
   with_tool(() => {
     expect run_command("scene.json --top 3") == CommandResult { stdout: expected + "\n" }
@@ -86,12 +86,12 @@ test "each view's file has its own captions, with the numbers that the report gi
   with_tool(() => {
     write_file("scene.json", light_lantern_json().replace("120", "72"))
     printed = run_command("scene.json --hours 1728 {small_frames}").stdout
-    expect printed.contains("1     72     53.87°    30.00°    36.12°")
+    expect printed.contains("1     72     53.62°    30.00°    36.12°")
     expect printed.contains("= 4489 still tracked")
     expect captions_of("sky", 1) == Captions {
       top_left: "COMET LANTERN, NIGHT 72",
       top_right: "BEST NIGHTS: NO. 1",
-      bottom_left: "DUST 53.9°  GAS 30.0°  FROM SUN 36.1°",
+      bottom_left: "DUST 53.6°  GAS 30.0°  FROM SUN 36.1°",
       bottom_right: "FIELD 81°",
     }
 
@@ -121,15 +121,15 @@ test "frames are the given hours apart, and only one that falls on a night has i
 }
 
 test "a frame's verdict follows the user's glare angle and length of list" with scenarios {
-  // The comet is 12.4° from the sun on night 60, 32.63° on night 70 and 36.12° on night 72.
+  // The comet is 12.4° from the sun on night 60, 36.12° on night 72 and 39.33° on night 74.
   (night, options, verdict) = each(
     (60, "", "LOST IN THE GLARE"),
     (60, "--glare 12", ""),
-    (72, "--glare 36.1", "BEST NIGHTS: NO. 1"),
-    (72, "--glare 36.2", "LOST IN THE GLARE"),
-    (73, "--glare 36.2", "BEST NIGHTS: NO. 1"),
-    (70, "--top 3", "BEST NIGHTS: NO. 3"),
-    (70, "--top 2", ""),
+    (74, "--glare 39.3", "BEST NIGHTS: NO. 1"),
+    (74, "--glare 39.4", "LOST IN THE GLARE"),
+    (76, "--glare 39.4", "BEST NIGHTS: NO. 1"),
+    (72, "--top 3", "BEST NIGHTS: NO. 3"),
+    (72, "--top 2", ""),
   )
 
   with_tool(() => {
@@ -197,7 +197,7 @@ test "a long name is cut short, and leaves the night and the verdict readable" w
     expect run_command("scene.json -o show --hours 1728").exit_code == 0
     sky = captions_of("sky", 1, dot: 2)
     expect sky.top_left == "COMET C/2027 A1 (TSUCHINSHAN-ATLAS), THE GR..., NIGHT 72"
-    expect sky.top_right == "BEST NIGHTS: NO. 1"
+    expect sky.top_right == "BEST NIGHTS: NO. 3"
 
     // There's no verdict in this view, so the whole name fits.
     expect captions_of("above", 1, dot: 2).top_left == "{name.upper_ascii()}, NIGHT 72"

@@ -1,7 +1,7 @@
 // The comet's nucleus, which decides when grains are released and how they set out.
 import json { Json }
 import random
-import ./calendar { Second, seconds_per_day, to_days }
+import ./calendar { Instant, Second, seconds_per_day, to_days }
 import ./cloud { Grain }
 import ./geometry { xyz }
 import ./orbit { Motion, Orbit }
@@ -39,8 +39,9 @@ fn to_seconds(days: Days) -> Second {
   (days * F64(seconds_per_day)).ceil().to_int(0) else panic("Days has a small range")
 }
 
-// The rate of release is taken to be steady for this long. It divides an hour, so the grains are
-// the same however many whole hours pass between calls.
+// The rate of release is taken to be steady for this long. It divides an hour, and ticks are
+// counted both ways from day 0, so the grains are the same however many whole hours pass between
+// calls.
 const tick_seconds = 600
 
 const au_per_day_in_m_s = 149_597_870_700.0 / 86_400.0
@@ -50,18 +51,20 @@ pub type Nucleus {
   dust: Dust,
   outbursts: List<Outburst>,
   rng: random.Rng,
-  pub readonly now: Second = 0,
+  pub readonly now: Instant,
   owed: F64 = 0.0,  // The fraction of a grain that's carried into the next tick.
 }
 
+// It starts one lifetime before day 0, since no earlier grain could last into the show.
 pub fn Nucleus.new(orbit: Orbit, dust: Dust, take outbursts: List<Outburst>, seed: Int) -> Nucleus {
-  Nucleus { orbit, dust, outbursts, rng: random.new(seed) }
+  Nucleus { orbit, dust, outbursts, rng: random.new(seed), now: -dust.lifetime() }
 }
 
 // Returns the grains that are released between the previous call's time and `until`.
-pub fn Nucleus.release_until(edit self, until: Second) -> List<Grain> {
+pub fn Nucleus.release_until(edit self, until: Instant) -> List<Grain> {
   // They're all held at once, so a longer wait could fill memory with grains past their lifetime.
-  proved require until - @now <= seconds_per_day
+  // No grain is that old until day 0.
+  proved require until - max(@now, 0) <= seconds_per_day
 
   claim every grain in result { old @now <= grain.released_at < until }
   claim @now == max(old @now, until)
@@ -76,16 +79,16 @@ pub fn Nucleus.release_until(edit self, until: Second) -> List<Grain> {
   var grains = List<Grain>()
   while @now < until {
     start = @now
-    length = min(tick_seconds, until - start)
+    length = min(tick_seconds - start.floor_mod(tick_seconds), until - start)
     grains.append(@release_steadily(start, length))
-    grains.append(@release_outbursts(start, length))
+    if start >= 0 { grains.append(@release_outbursts(start, length)) }  // None is due before.
     @now = start + length
   }
 
   grains
 }
 
-fn Nucleus.release_steadily(edit self, start: Second, length: Int) -> List<Grain> {
+fn Nucleus.release_steadily(edit self, start: Instant, length: Int) -> List<Grain> {
   claim every grain in result { 0 <= grain.released_at - start < length }
   claim result.size == Nucleus.launch.calls.size
 
@@ -98,7 +101,7 @@ fn Nucleus.release_steadily(edit self, start: Second, length: Int) -> List<Grain
   grains
 }
 
-fn Nucleus.release_outbursts(edit self, start: Second, length: Int) -> List<Grain> {
+fn Nucleus.release_outbursts(edit self, start: Instant, length: Int) -> List<Grain> {
   claim every grain in result { 0 <= grain.released_at - start < length }
   claim result.size == Nucleus.launch.calls.size
   claim every outburst in old @outbursts {
@@ -130,14 +133,14 @@ spec fn has_released(grains: [Grain], outburst: Outburst) -> Bool {
 }
 
 // Ice boils off in proportion to the sunlight on it, and takes the dust along.
-fn Nucleus.count_due(edit self, start: Second, length: Int) -> Int {
+fn Nucleus.count_due(edit self, start: Instant, length: Int) -> Int {
   position = @orbit.motion_on(to_days(start + length / 2)).position
   due = @owed + F64(@dust.grains_per_day) * to_days(length) / position.length_squared()
   @owed = due - due.floor()
   due.floor().to_int() else panic("the comet stays outside the sun")
 }
 
-fn Nucleus.launch(edit self, released_at: Second, speed_m_s: Speed) -> Grain {
+fn Nucleus.launch(edit self, released_at: Instant, speed_m_s: Speed) -> Grain {
   claim result.released_at == released_at
 
   comet = @orbit.motion_on(to_days(released_at))

@@ -1,4 +1,10 @@
-const dust = Dust { smallest_microns: 1.0, largest_microns: 100.0, grains_per_day: 1000 }
+// With no lifetime, a nucleus starts on day 0.
+const dust = Dust {
+  smallest_microns: 1.0,
+  largest_microns: 100.0,
+  grains_per_day: 1000,
+  lifetime_days: 0.0,
+}
 
 fn circle(radius: Int) -> Orbit { Orbit { perihelion_au: F64(radius), eccentricity: 0.0 } }
 
@@ -95,5 +101,24 @@ test "any grain from any comet can be followed for any lifetime" (
 ) {
   outburst = Outburst { day: 0.0, grains: 20, speed_m_s }
   var nucleus = Nucleus(orbit, Dust { ..sizes, grains_per_day: 1 }, [outburst], 1)
+  expect nucleus.launch(nucleus.now, speed_m_s).position_at(0).is_finite()
+
+  nucleus.now = 0  // The days before the show could take seconds.
   for grain in nucleus.release_until(1) { expect grain.position_at(sizes.lifetime()).is_finite() }
+}
+
+test "the grains before day 0 are those that the same days would release within a show" {
+  orbit = Orbit { perihelion_au: 0.2, eccentricity: 1.0, perihelion_day: 0.25 }
+  var during = Nucleus(orbit, dust, [], 1)
+  var before =
+    Nucleus(Orbit { ..orbit, perihelion_day: -0.75 }, Dust { ..dust, lifetime_days: 1.0 }, [], 1)
+  (expected, grains) = (during.release_until(86_400), before.release_until(0))
+  expect grains.size == expected.size > 20_000
+  for index, grain in grains {
+    twin = expected[index]
+    expect (grain.released_at + 86_400, grain.radius_microns)
+      == (twin.released_at, twin.radius_microns)
+    expect (grain.start.position - twin.start.position).length() < 1e-10
+    expect (grain.start.velocity - twin.start.velocity).length() < 1e-10
+  }
 }

@@ -21,6 +21,7 @@ test "a mistake is refused, and the message says where it is" {
   expect refusal("120", "0") == `"nights": must be 1 to 100000`
   expect refusal("0.6", "31") == `"dust": smallest_microns is above largest_microns`
   expect refusal("51.5", "120") == "each outburst's day must come before the last night"
+  expect refusal("51.5", "-0.5") == `"outbursts[0].day": must be 0 to 100000`
   expect refusal("inclination_deg", "tilt")
     == `"comet": line 7: the name at column 5 isn't allowed here`
 }

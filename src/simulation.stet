@@ -24,10 +24,10 @@ pub data Snapshot {
 pub fn Snapshot.comet(self) -> Vector { @gas.head }
 
 // Returns a point well along the dust tail, for aiming a camera. It's where a fairly small grain
-// would be, up to a third of the way through its life. Unlike the real grains, it moves smoothly
-// from frame to frame.
+// would be, a third of the way through its life. Unlike the real grains, it moves smoothly from
+// frame to frame.
 pub fn dust_landmark(scene: Scene, time: Second) -> Vector {
-  released_at = max(time - scene.dust.lifetime() / 3, time / 2)
+  released_at = time - scene.dust.lifetime() / 3
   start = scene.comet.motion_on(to_days(released_at))
   Grain { released_at, start, radius_microns: scene.dust.radius_above(0.1) }.position_at(time)
 }
@@ -35,11 +35,12 @@ pub fn dust_landmark(scene: Scene, time: Second) -> Vector {
 pub fn Simulation.new(scene: Scene) -> Simulation {
   claim identical(result.scene, scene) and result.cloud.lifetime == scene.dust.lifetime()
 
-  Simulation {
-    scene,
-    nucleus: Nucleus(scene.comet, scene.dust, scene.outbursts, scene.seed),
-    cloud: Cloud(scene.dust.lifetime()),
-  }
+  // Dust is followed from one lifetime before day 0.
+  claim result.cloud.now == -scene.dust.lifetime()
+
+  nucleus = Nucleus(scene.comet, scene.dust, scene.outbursts, scene.seed)
+  cloud = Cloud(scene.dust.lifetime(), nucleus.now)
+  Simulation { scene, nucleus, cloud }
 }
 
 pub fn Simulation.advance(edit self, time: Second) -> Snapshot {
@@ -64,9 +65,9 @@ pub fn Simulation.advance(edit self, time: Second) -> Snapshot {
 
   claim identical(@scene, old @scene) and @cloud.lifetime == old @cloud.lifetime
 
-  // Old grains retire as each day passes, however far off `time` is.
+  // Old grains retire as each day of the show passes, however far off `time` is.
   while @cloud.now < time {
-    next = @cloud.now + min(time - @cloud.now, seconds_per_day)
+    next = min(time, max(@cloud.now, 0) + seconds_per_day)
     fresh = @nucleus.release_until(next)
     @cloud.advance(next, fresh)
   }

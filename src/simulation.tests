@@ -3,9 +3,9 @@ import ./nucleus { Dust, Outburst }
 import ./orbit { Orbit }
 import ./samples { light_lantern, snapshot_on }
 
-test "a show starts with no dust" {
-  var simulation = Simulation(light_lantern())
-  expect simulation.advance(0).dust.is_empty()
+test "a show starts with one lifetime's dust" {
+  // At 0.7 AU, 60 days at 20 grains a day make 2,448.98.
+  expect snapshot_on(0, circling_at(0.7)).dust.size == 2448
 }
 
 test "a moment looks the same however many were looked at before it" {
@@ -59,9 +59,10 @@ test "an outburst shows from just after its moment until the scene's lifetime is
 }
 
 test "a day's fresh dust at 1 AU has the same brightness, however many grains it's made of" {
-  dust = Dust { ..light_lantern().dust, grains_per_day: each(200, 5000), lifetime_days: 1000.0 }
+  dust = Dust { ..light_lantern().dust, grains_per_day: each(200, 5000), lifetime_days: 100.0 }
   snapshot = snapshot_on(1, Scene { ..circling_at(1.0), dust })
-  expect (snapshot.dust.sum(speck => speck.light) / snapshot.daily_light).is_near(1.0, 0.01)
+  fresh = snapshot.dust.last_items(dust.grains_per_day)
+  expect (fresh.sum(speck => speck.light) / snapshot.daily_light).is_near(1.0, 0.01)
 }
 
 test "a leap of a year doesn't need memory for the grains that came and went on the way" {

@@ -165,6 +165,7 @@ test "a grain that falls back past the sun doesn't stretch that night's tail to 
       speed_m_s: 2000.0,
       lifetime_days: 200.0,
     },
+    seed: 23,
   }
 
   // The comet is 102° from the sun, and only on night 132 is a grain so near the sun.
