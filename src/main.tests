@@ -261,3 +261,21 @@ test "a show that opens after perihelion has the dust that was shed there" with 
     expect run_command("scene.json --glare 0") == CommandResult { stdout: expected + "\n" }
   })
 }
+
+test "dust in the glare is tracked, but isn't part of the tail in the list or the frame"
+    with scenarios {
+  expected = """
+    Rank  Night  Dust tail  Gas tail  From sun
+       1      1      1.43°    41.92°    24.43°
+
+    Nights lost within 23° of the sun: 0 of 1
+    Grains: 310116 released = 308908 still tracked + 1208 retired
+    """
+  with_tool(() => {
+    write_file("scene.json", departing_json)
+    expect run_command("scene.json --glare 23 {small_frames}")
+      == CommandResult { stdout: expected + "\n" }
+    expect captions_of("sky", 1).bottom_left == "DUST 1.4°  GAS 41.9°  FROM SUN 24.4°"
+    expect captions_of("above", 1).bottom_left == "308,908 GRAINS"
+  })
+}
