@@ -279,3 +279,31 @@ test "dust in the glare is tracked, but isn't part of the tail in the list or th
     expect captions_of("above", 1).bottom_left == "308,908 GRAINS"
   })
 }
+
+type FewDays = F64 where 12.0 <= it <= 30.0
+type NearTheHead = F64 where 19.0 <= it <= 24.0
+type FramesPerDay = Int where 1 <= it <= 4
+
+test "wherever the glare cuts the tail, a night's frame gives the same angles as the list" (
+  glare: NearTheHead,
+  lifetime_days: FewDays,
+  per_day: FramesPerDay,
+) with scenarios {
+  with_tool(() => {
+    write_file(
+      "scene.json",
+      departing_json.replace("520", "5").replace(": 30", ": {lifetime_days}"),
+    )
+    printed = run_command("scene.json --glare {glare} --hours {24 / per_day} {small_frames}").stdout
+    listed = angles_in(printed.lines()[1])
+    shown = angles_in(captions_of("sky", per_day).bottom_left)
+    expect listed.size == shown.size == 3
+
+    // One is rounded to hundredths, and the other to tenths.
+    for index, angle in listed { expect angle.is_near(shown[index], 0.0501) }
+  })
+}
+
+fn angles_in(line: Str) -> List<F64> {
+  line.words().filter_map(word => (try word.strip_suffix("°")).to_float())
+}

@@ -1,4 +1,7 @@
+import ./cloud { Speck }
+import ./gas { GasTail }
 import ./geometry { xyz }
+import ./pictures { Picture }
 import ./ranking { best_nights }
 import ./samples { expect_tails, light_at, light_lantern, snapshot_on }
 import ./survey { Survey }
@@ -116,4 +119,44 @@ test "the stars in a frame are as the planet sees them" {
   for x in 0..screen.width {
     expect (canvas.at(x, 100) - expected.at(x, 100)).length() < 1e-9
   }
+}
+
+type Small = Int where -4 <= it <= 4
+type FewGrains = Int where 1 <= it <= 10
+
+test "whatever dust is in the glare, the caption is as it would be without that dust" (
+  clumps: List<(Small, Small, FewGrains, u8)>,
+  edge: (Small, Small),
+) {
+  // The glare ends at a place where there may be dust, so some is exactly at the glare angle.
+  planet = xyz(0.0, 3.0, 0.0)
+  glare = degrees_apart(planet, xyz(F64(edge.0), 0.0, F64(edge.1)), sun)
+  dust = clumps.flat_map(((x, z, grains, light)) => {
+    speck = Speck {
+      position: xyz(F64(x), 0.0, F64(z)),
+      light: 1.0 + F64(light),
+      radius_microns: 1.0,
+    }
+
+    List.filled(grains, speck)
+  })
+
+  whole = Snapshot {
+    time: 0,
+    planet,
+    gas: GasTail(xyz(3.0, 0.0, 0.0), 1.0),
+    dust,
+    daily_light: 1.0,
+  }
+
+  clear = dust.filter(speck => degrees_apart(planet, speck.position, sun) > glare)
+  expect lengths_caption(whole, glare) == lengths_caption(Snapshot { ..whole, dust: clear }, 0.0)
+}
+
+fn lengths_caption(snapshot: Snapshot, glare: Degrees) -> Text {
+  view = SkyView { best: [], glare, field: 10.0, stars: [] }
+  canvas = view.draw(light_lantern(), Screen { width: 340, height: 40 }, snapshot)
+  words = Picture.parse(canvas.ppm()).captions(1).bottom_left
+  expect words.starts_with("DUST") and words.contains("FROM SUN")
+  words
 }
