@@ -3,11 +3,6 @@
 ## Open questions
 - Which tail's length ranks a night? It's whichever looks longer that night, and both are printed.
   It could be the dust's alone, or the presenter's choice.
-- Where does a dust tail end? It ends where the dust beyond is too faint to see, so that a stray
-  grain doesn't lengthen it and more dust never shortens it. The frames show fainter dust than that:
-  the example's night 110 is measured at 19°, and its picture shows more than twice as much. Dust
-  that's inside the glare counts too, so a thin trail back to the sun can win. The measure could
-  follow the picture's exposure, and leave out the glare.
 - Must the comet be clear of the glare all night? A night is judged at one instant. The example's
   night 54 is 15.23° from the sun and can be listed, though it's within 15° six hours later. The
   hours around it could be checked too, given the length of a night.
@@ -27,11 +22,13 @@
 6. Grains come faster near the sun, and sunlight pushes the small ones farther out.
 7. A frame shows the view and the time that its name gives, and agrees with the printed list about
    the glare angle, the ranks and the tails' lengths.
+8. Dust within my glare angle never lengthens a tail.
 
 ## Other rules that a user would notice
 - The sun is ours, and a day is 24 hours on any planet.
 - A night is one instant, seen from the planet's center. There's no horizon, moon or weather.
-- The glare angle is measured from the sun's center to the comet's head.
+- The glare angle is measured from the sun's center to the comet's head, or to a grain.
+- Dust that's clear of the glare counts even if the glare lies between it and the head.
 - Nights whose tails tie are listed earliest first.
 - Each doubling of the radius gets as many grains as any other. Small grains leave faster, in any
   direction, and all leave faster near the sun.
@@ -40,8 +37,6 @@
 - Only age retires a grain. Grains don't hit the sun or the planet, and the planet doesn't pull them.
 - The gas tail isn't made of grains, and outbursts don't change it. It's twice `gas_tail_au` long at
   the sun, and shrinks with distance.
-- No grain supplies more than an eighth of the light that a dust tail's end needs to be seen, so
-  fewer than eight grains make no tail.
 - A tail's length is the angle from the head to its end, and not the length of its curve.
 - The view from above zooms to keep the sun, the planet and the comet in the picture. The view from
   the planet has north up and one field of view for the whole show, which suits the best night.

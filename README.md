@@ -21,7 +21,7 @@ orbits, and `sky-0071.ppm` is the view from the planet, with a ring at the glare
 
 | Option | Default | Meaning |
 |-|-|-|
-| `--glare DEGREES` | 15 | A night with the comet this near the sun, or nearer, is never recommended |
+| `--glare DEGREES` | 15 | A night with the comet this near the sun, or nearer, is never recommended. Dust that near adds nothing to a tail |
 | `--top N` | 10 | How many nights to list |
 | `--out FOLDER` | no frames | Where to save the frames |
 | `--hours N` | 24 | The time between frames. It doesn't change the ranking |
@@ -29,6 +29,16 @@ orbits, and `sky-0071.ppm` is the view from the planet, with a ring at the glare
 
 It exits with 1 if a file can't be read or saved, and with 2 for a wrong option or scene. If the list
 can't be printed it exits with 101, or at once with 141 if the pipe was closed.
+
+## Where a dust tail ends
+Dust thins out and has no tip, so its tail ends where all the dust beyond is too faint to see. That
+is fainter than one day's fresh dust (`grains_per_day` grains, lit as at 1 AU from the sun) would be
+at 0.5 AU from the head. A grain fades with age, and counts a quarter as much at twice the distance
+from the sun or from the head. No grain supplies more than an eighth of that light, so fewer than
+eight make no tail. A grain that's seen at the `--glare` angle from the sun, or nearer, supplies none.
+
+The frames show fainter dust beyond that end, and the dust in the glare, so a tail can look longer
+than the list and the caption say.
 
 ## The scene
 A scene is a JSON file, such as [examples/lantern.json](examples/lantern.json). The show starts on
@@ -70,15 +80,18 @@ Proved, and where each proof stops:
 - The gas tail is built from the comet's position at that moment and the scene's `gas_tail_au`. It
   lies on the line from the sun through the head, and no point of it is on the head's sunward side.
   Working out its length, and painting it there, are only tested.
-- Each grain that leaves the nucleus is counted as released. Grains released equal grains still
-  tracked plus grains retired, and a grain is retired only when the scene's lifetime is over. How
-  many leave steadily, and turning days into seconds, are only tested.
+- Dust is followed from one lifetime before day 0, and each grain that leaves the nucleus is counted
+  as released. Grains released equal grains still tracked plus grains retired, and a grain is retired
+  only when the scene's lifetime is over. How many leave steadily, and turning days into seconds, are
+  only tested.
 - No grain is tracked, or given a position to draw or measure, before its release.
 - At each outburst's moment, at least its number of grains is released. That the nucleus is given
   the scene's outbursts, and that two at one moment add up, are only tested.
 - A night is never listed when its measured angle from the sun is within the `--glare` that was
   given. Night N has the angles that were measured N days into the show, from where the planet then
   was. The measuring itself is only tested.
+- The list and the captions measure their tails with the `--glare` that was given, and a grain that's
+  measured to be within it is given no light. Adding up the light into a length is only tested.
 - The longest measured tail comes first, listed nights that tie are in date order, and none is
   listed twice. No clear night is passed over for a worse one, and the list is shorter than `--top`
   only if too few nights are clear. Printing it is only tested.
@@ -93,7 +106,9 @@ Only tested:
 - The orbits and the push of sunlight, against small steps of Newton's law.
 - The rate of release, against Kepler's second law, and the grains' sizes and speeds.
 - The angles in the sky, against trigonometry and an almanac's method, and the dust tail's length,
-  which one stray grain can't set.
+  which one stray grain can't set, and which dust in the glare doesn't change.
+- That a night's frame gives the same lengths as the list, and that a comet has as much dust however
+  late its show opens.
 - That frames far apart don't need memory for all the grains between them.
 - That the seed chooses the grains and the stars.
 - The pictures. Tests read the captions back from the saved files, and look for the sun, the ring,

@@ -34,7 +34,7 @@ test "any two orbits can be drawn, with a real amount of light in every pixel" (
   brief = Dust { ..scene.dust, lifetime_days: min(dust.lifetime_days, affordable) }
   var simulation = Simulation(Scene { ..scene, dust: brief })
   snapshot = simulation.advance(seconds_per_hour)
-  sky = SkyView([Night { number: 1, sight: Sight.of(snapshot) }], [], glare, 1)
+  sky = SkyView([Night { number: 1, sight: Sight.of(snapshot, glare) }], [], glare, 1)
   screen = Screen { width: size.0, height: size.1 }
   for canvas in [above_view.draw(scene, screen, snapshot), sky.draw(scene, screen, snapshot)] {
     for y in 0..screen.height {
@@ -59,7 +59,7 @@ test "whatever the comet's name, both views say which night it is, beside the wh
 ) {
   scene = Scene { ..light_lantern(), name: "é".repeat(length) }
   snapshot = Snapshot { ..snapshot_on(0), time: night * 86_400 + hour * 3600 }
-  tonight = Night { number: night, sight: Sight.of(snapshot) }
+  tonight = Night { number: night, sight: Sight.of(snapshot, glare) }
   screen = Screen { width, height: 100 }
   above = Picture.parse(above_view.draw(scene, screen, snapshot).ppm()).captions(1)
   view = SkyView([tonight], [tonight], glare, 1)

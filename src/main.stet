@@ -9,7 +9,7 @@ import ./ranking { Count, best_nights, is_in_date_order }
 import ./report { report }
 import ./scene { Scene }
 import ./sky_view { SkyView }
-import ./survey { Survey }
+import ./survey { Sight, Survey }
 
 // Animates a comet's dust and gas tails, and ranks the nights when they look longest.
 data Options {
@@ -29,6 +29,7 @@ Options is cli.Cli {
 // The list and the frames are judged by the glare angle that's on the command line.
 claim before report(_, _, glare) { is_users_glare(glare) }
 claim before SkyView.draw(view, _, _, _) { is_users_glare(view.glare) }
+claim before Sight.of(_, glare) { is_users_glare(glare) }
 
 spec fn is_users_glare(glare: Degrees) -> Bool {
   any cli.read<Options> returned options { glare == options.glare }
@@ -53,7 +54,7 @@ fn run(options: Options) {
 
   // The frames show the scene that was ranked, with the user's size and hours.
   claim before frames.save_all(_, shown, _, screen, hours) {
-    last Survey.of(ranked) returned _
+    last Survey.of(ranked, _) returned _
       and identical(shown, ranked)
       and (screen.width, screen.height, hours) == (options.width, options.height, options.hours)
   }
@@ -61,7 +62,7 @@ fn run(options: Options) {
   claim if succeeds and options.out is not none { frames.save_all returned _ }
 
   scene = Scene.parse(io.read(options.scene.path()))
-  survey = Survey.of(scene)
+  survey = Survey.of(scene, options.glare)
   best = best_nights(survey.nights, options.glare, options.top)
   Console.print(report(survey, best, options.glare))
   if options.out is some(folder) {

@@ -28,7 +28,8 @@ test "the report has the best nights, the nights lost to glare and the count of 
 
 test "the nights that are listed are exactly those outside the user's glare angle" with scenarios {
   glare = each(0, 40, 180)
-  clear = Survey.of(light_lantern()).nights.filter(night => night.sight.to_sun > F64(glare))
+  clear =
+    Survey.of(light_lantern(), F64(glare)).nights.filter(night => night.sight.to_sun > F64(glare))
   with_tool(() => {
     printed = run_command("scene.json --top 999 --glare {glare}").stdout
     listed = printed.lines().filter_map(line => (try line.words().get(1)).to_int())

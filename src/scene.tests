@@ -28,7 +28,7 @@ test "a mistake is refused, and the message says where it is" {
 
 test "an outburst at the very end of the show is either released or refused" {
   late = Scene.parse(light_lantern_json().replace("51.5", "119.99998"))
-  expect Survey.of(late).released == Survey.of(light_lantern()).released
+  expect Survey.of(late, 0.0).released == Survey.of(light_lantern(), 0.0).released
 
   // This rounds up to the last night's own second.
   expect refusal("51.5", "119.99999") == "each outburst's day must come before the last night"

@@ -43,7 +43,7 @@ pub fn SkyView.draw(self, scene: Scene, screen: Screen, snapshot: Snapshot) -> C
   paint_stars(edit canvas, camera, snapshot.planet, @stars)
   paint_comet(edit canvas, camera, snapshot)
 
-  sight = Sight.of(snapshot)
+  sight = Sight.of(snapshot, @glare)
   tails = "dust {sight.dust_tail.to_fixed(1)}°  gas {sight.gas_tail.to_fixed(1)}°"
   verdict = @verdict(snapshot.time, sight)
   write_title(edit canvas, scene.name, snapshot.time, verdict)

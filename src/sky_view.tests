@@ -9,7 +9,7 @@ import ./survey { Survey }
 const screen = Screen { width: 480, height: 270 }
 
 fn view_of(scene: Scene, glare: Degrees = 15.0) -> SkyView {
-  nights = Survey.of(scene).nights
+  nights = Survey.of(scene, glare).nights
   SkyView(nights, best_nights(nights, glare, 2), glare, 1)
 }
 
@@ -23,7 +23,7 @@ test "the comet's head is always in the picture" {
 
 test "in the sky too, the gas tail leads straight away from the sun" {
   snapshot = snapshot_on(each(1, 40, 55, 78, 120))
-  sight = Sight.of(snapshot)
+  sight = Sight.of(snapshot, 0.0)
   tip_to_sun = degrees_apart(snapshot.planet, sun, snapshot.gas.tip())
   expect tip_to_sun.is_near(sight.to_sun + sight.gas_tail, 1e-9)
 }
@@ -78,6 +78,20 @@ test "the sky shows the gas on the far side of the head from the sun, and the du
   )
 }
 
+test "dust in the glare is still drawn" {
+  view = SkyView { best: [], glare: 180.0, field: 120.0, stars: [] }
+  snapshot = snapshot_on(each(0, 60))
+  camera = view.aim(light_lantern(), screen, snapshot)
+  whole = view.draw(light_lantern(), screen, snapshot)
+  dustless = view.draw(light_lantern(), screen, Snapshot { ..snapshot, dust: [] })
+  expect snapshot.dust.size > 100
+  for speck in snapshot.dust.last_items(100) {
+    expect light_at(whole, camera, speck.position) is some(lit)
+      and light_at(dustless, camera, speck.position) is some(unlit)
+      and lit.x > unlit.x + 0.01
+  }
+}
+
 test "the field of view suits the best night, or the longest tail if there's none" {
   nights = [
     Night { number: 1, sight: Sight { to_sun: 10.0, dust_tail: 60.0, gas_tail: 1.0 } },
@@ -101,7 +115,8 @@ test "the camera moves with the planet, and looks down the tail with the head st
   forward = snapshot.planet + camera.ray(middle)
   expect camera.project(forward) is some(spot) and (spot.at - middle).length() < 1e-6
   expect camera.project(snapshot.comet()) is some(head) and (head.at - middle).length() < 135.0
-  expect degrees_apart(snapshot.planet, forward, snapshot.gas.tip()) < Sight.of(snapshot).gas_tail
+  expect degrees_apart(snapshot.planet, forward, snapshot.gas.tip())
+    < Sight.of(snapshot, 0.0).gas_tail
 }
 
 test "the stars in a frame are as the planet sees them" {

@@ -1,6 +1,7 @@
 // Measures how the comet looks from the planet on each night.
 import parallel
 import ./calendar { seconds_per_day }
+import ./cloud { Speck }
 import ./geometry { Degrees, degrees_apart, sun }
 import ./nucleus { Nucleus }
 import ./scene { NightNumber, Scene }
@@ -20,11 +21,11 @@ pub type Survey {
 }
   claim @released == @tracked + @retired
 
-pub fn Survey.of(scene: Scene) -> Survey {
+pub fn Survey.of(scene: Scene, glare: Degrees) -> Survey {
   // Every night is measured once, in order, and night N is N days into the show.
   claim result.nights.size == scene.nights
   claim every index, night in result.nights { night.number == index + 1 }
-  claim before Sight.of(snapshot) { snapshot.time == (Sight.of.calls.size + 1) * 86_400 }
+  claim before Sight.of(snapshot, _) { snapshot.time == (Sight.of.calls.size + 1) * 86_400 }
 
   // Each night keeps its own measurement.
   claim Sight.of.calls.size == scene.nights
@@ -32,21 +33,22 @@ pub fn Survey.of(scene: Scene) -> Survey {
 
   // The counts are of every grain that left the nucleus, and of those seen on the last night.
   claim result.released == Nucleus.launch.calls.size
-  claim last Sight.of(snapshot) returned _ and result.tracked == snapshot.dust.size
+  claim last Sight.of(snapshot, _) returned _ and result.tracked == snapshot.dust.size
 
   var simulation = Simulation(scene), nights = List<Night>()
   for number in 1..=scene.nights {
-    nights.push(Night { number, sight: Sight.of(simulation.advance(number * seconds_per_day)) })
+    snapshot = simulation.advance(number * seconds_per_day)
+    nights.push(Night { number, sight: Sight.of(snapshot, glare) })
   }
 
   cloud = simulation.cloud
   Survey { nights, released: cloud.released, tracked: cloud.grains.size, retired: cloud.retired }
 }
 
-pub fn Sight.of(snapshot: Snapshot) -> Sight {
+pub fn Sight.of(snapshot: Snapshot, glare: Degrees) -> Sight {
   Sight {
     to_sun: degrees_apart(snapshot.planet, snapshot.comet(), sun),
-    dust_tail: dust_tail_degrees(snapshot),
+    dust_tail: dust_tail_degrees(snapshot, glare),
     gas_tail: degrees_apart(snapshot.planet, snapshot.comet(), snapshot.gas.tip()),
   }
 }
@@ -61,12 +63,10 @@ const visible_spread_au = 0.5
 const fewest_visible_grains = 8
 
 // Dust thins out and has no tip, so the tail ends where all the dust beyond is too faint to see.
-// Dust that's twice as far from the head covers four times the area, and counts a quarter as much.
-fn dust_tail_degrees(snapshot: Snapshot) -> Degrees {
+fn dust_tail_degrees(snapshot: Snapshot, glare: Degrees) -> Degrees {
   head = snapshot.comet()
   var specks = parallel.map(snapshot.dust, speck => {
-    brightness = speck.light / (speck.position - head).length_squared()
-    (degrees_apart(snapshot.planet, head, speck.position), brightness)
+    (degrees_apart(snapshot.planet, head, speck.position), seen_brightness(speck, snapshot, glare))
   })
 
   parallel.sort_by(edit specks, speck => speck.0)
@@ -78,4 +78,13 @@ fn dust_tail_degrees(snapshot: Snapshot) -> Degrees {
   }
 
   0.0
+}
+
+// Dust that's twice as far from the head covers four times the area, and counts a quarter as much.
+fn seen_brightness(speck: Speck, snapshot: Snapshot, glare: Degrees) -> F64 {
+  // A grain at the glare angle from the sun, or nearer, gives a tail no light.
+  claim if degrees_apart(snapshot.planet, speck.position, sun) <= glare { result == 0.0 }
+
+  if degrees_apart(snapshot.planet, speck.position, sun) <= glare { return 0.0 }
+  speck.light / (speck.position - snapshot.comet()).length_squared()
 }

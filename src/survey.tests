@@ -8,7 +8,7 @@ import ./samples { light_lantern, snapshot_on }
 // The comet is at (1, 0, 0), and its gas tail ends at (2, 0, 0).
 fn seen_from(planet: Vector, dust: List<Speck> = []) -> Sight {
   gas = GasTail(xyz(1.0, 0.0, 0.0), 1.0)
-  Sight.of(Snapshot { time: 0, planet, gas, dust, daily_light: 10.0 })
+  Sight.of(Snapshot { time: 0, planet, gas, dust, daily_light: 10.0 }, 0.0)
 }
 
 // Shares the light among just enough grains to be seen.
@@ -42,12 +42,15 @@ fn gap(radius: F64, angle: F64) -> F64 {
 
 test "with two circular orbits, every night matches school trigonometry" {
   radius: F64 = each(0.5, 2.0)
-  survey = Survey.of(Scene {
-    nights: 400,
-    comet: Orbit { perihelion_au: radius, eccentricity: 0.0 },
-    planet: Orbit { perihelion_au: 1.0, eccentricity: 0.0 },
-    dust: Dust { smallest_microns: 1.0, largest_microns: 1.0, grains_per_day: 1 },
-  })
+  survey = Survey.of(
+    Scene {
+      nights: 400,
+      comet: Orbit { perihelion_au: radius, eccentricity: 0.0 },
+      planet: Orbit { perihelion_au: 1.0, eccentricity: 0.0 },
+      dust: Dust { smallest_microns: 1.0, largest_microns: 1.0, grains_per_day: 1 },
+    },
+    0.0,
+  )
 
   length = 0.5 / (1.0 + radius * radius)
   for index, night in survey.nights {
@@ -60,7 +63,7 @@ test "with two circular orbits, every night matches school trigonometry" {
 }
 
 fn dust_tail_on_night_60(dust: Dust) -> F64 {
-  Sight.of(snapshot_on(60, Scene { ..light_lantern(), dust })).dust_tail
+  Sight.of(snapshot_on(60, Scene { ..light_lantern(), dust }), 0.0).dust_tail
 }
 
 test "finer dust makes a longer tail, but more grains don't" {
@@ -73,7 +76,7 @@ test "finer dust makes a longer tail, but more grains don't" {
 
 test "a distant comet's faint but compact dust tail has a length" {
   distant = Scene { ..light_lantern(), comet: Orbit { perihelion_au: 3.0, eccentricity: 0.5 } }
-  expect 0.1 < Sight.of(snapshot_on(60, distant)).dust_tail < 2.0
+  expect 0.1 < Sight.of(snapshot_on(60, distant), 0.0).dust_tail < 2.0
 }
 
 // Places a body as an almanac does, by the eccentric anomaly. It shares nothing with the solver.
@@ -106,7 +109,7 @@ test "with two tilted ellipses, the angles in the sky match an almanac's" (
   comet = Orbit { ..first, eccentricity: 0.09 * first.eccentricity }
   planet = Orbit { ..second, eccentricity: 0.09 * second.eccentricity }
   dust = Dust { ..light_lantern().dust, grains_per_day: 1, lifetime_days: 0.0 }
-  sight = Survey.of(Scene { nights: 1, comet, planet, dust, gas_tail_au: 3.0 }).nights[0].sight
+  sight = Survey.of(Scene { nights: 1, comet, planet, dust, gas_tail_au: 3.0 }, 0.0).nights[0].sight
 
   (head, eye) = (almanac_position(comet, 1), almanac_position(planet, 1))
   tip = head + head.normalize_or_zero() * (6.0 / (1.0 + head.length_squared()))
@@ -171,8 +174,8 @@ test "a grain that falls back past the sun doesn't stretch that night's tail to 
   // The comet is 102° from the sun, and only on night 132 is a grain so near the sun.
   var simulation = Simulation(scene)
   expect simulation.advance(132 * 86_400).dust.count(speck => speck.position.length() < 0.1) == 1
-  tonight = Sight.of(simulation.advance(132 * 86_400))
-  tomorrow = Sight.of(simulation.advance(133 * 86_400))
+  tonight = Sight.of(simulation.advance(132 * 86_400), 0.0)
+  tomorrow = Sight.of(simulation.advance(133 * 86_400), 0.0)
   expect tonight.dust_tail.is_near(tomorrow.dust_tail, 3.0)
 }
 
@@ -192,4 +195,17 @@ test "seven grains are too few to be seen, however bright they are" {
   puff = puff_above_comet(1.0, 1e9)
   expect seen_from(planet, puff).dust_tail.is_near(45.0, 1e-9)
   expect seen_from(planet, puff.first_items(7)).dust_tail == 0.0
+}
+
+test "dust at the very edge of the glare lends no light to the dust outside it" {
+  // The far puff is 45° from the head and 60° from the sun. The near one, 26.57° from the head and
+  // 71.57° from the sun, is too faint to be seen alone.
+  far = puff_above_comet(1.0, 30.0)
+  near = far.map(speck => Speck { ..speck, position: xyz(1.5, 0.0, 0.0), light: 0.5 })
+  planet = xyz(1.0, 1.0, 0.0)
+  gas = GasTail(xyz(1.0, 0.0, 0.0), 1.0)
+  snapshot = Snapshot { time: 0, planet, gas, dust: far + near, daily_light: 10.0 }
+  edge = degrees_apart(planet, far[0].position, sun)
+  expect Sight.of(snapshot, edge - 1e-9).dust_tail.is_near(26.565, 0.001)
+  expect Sight.of(snapshot, edge).dust_tail == 0.0
 }
