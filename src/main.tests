@@ -1,5 +1,5 @@
 // These tests run the real main on a simulated machine.
-import server/scenarios { CommandResult, read_file_bytes, run_command, write_file }
+import server/scenarios { CommandResult, read_file, read_file_bytes, run_command, write_file }
 import ./pictures { Captions, Picture }
 import ./samples { light_lantern, light_lantern_json }
 
@@ -169,7 +169,7 @@ test "a run replaces frames with the same names, and leaves the others" with sce
     for frame in ["0000", "0001"] { write_file("show/sky-{frame}.ppm", "earlier") }
     expect run_command("scene.json --hours 9999 {small_frames}").exit_code == 0
     expect captions_of("sky", 0).top_left == "COMET LANTERN, NIGHT 0"
-    expect scenarios.read_file("show/sky-0001.ppm") == "earlier"
+    expect read_file("show/sky-0001.ppm") == "earlier"
   })
 }
 
@@ -307,4 +307,61 @@ test "wherever the glare cuts the tail, a night's frame gives the same angles as
 
 fn angles_in(line: Str) -> List<F64> {
   line.words().filter_map(word => (try word.strip_suffix("°")).to_float())
+}
+
+const tiny_frames = "--out frames --width 64 --height 36"
+
+fn refusal_of(leftover: Str) -> CommandResult {
+  advice = "Clear the old frames or choose another folder."
+  CommandResult {
+    exit_code: 1,
+    stderr: "comet: the --out folder has {leftover}, which this run wouldn't replace. {advice}\n",
+  }
+}
+
+test "a shorter run is refused a longer run's folder, and leaves it as it was" with scenarios {
+  with_tool(() => {
+    write_file("scene.json", circling_json.replace(`"nights": 2`, `"nights": 4`))
+    expect run_command("scene.json --hours 12 {tiny_frames}").exit_code == 0
+    earlier = List.filled_by(9, frame => read_file_bytes("frames/sky-000{frame}.ppm"))
+    expect run_command("scene.json --hours 24 {tiny_frames}") == refusal_of("above-0005.ppm")
+    expect List.filled_by(9, frame => read_file_bytes("frames/sky-000{frame}.ppm")) == earlier
+    expect run_command("scene.json --hours 12 {tiny_frames}").exit_code == 0
+  })
+}
+
+test "one frame that wouldn't be replaced is enough, however its number is written" with scenarios {
+  leftover = each("sky-0003.ppm", "above-10000.ppm", "sky-00001.ppm", "sky-{"9".repeat(30)}.ppm")
+  with_tool(() => {
+    write_file("scene.json", circling_json.replace(`"lifetime_days": 10`, `"lifetime_days": 0`))
+    write_file("frames/sky-0002.ppm", "old")
+    write_file("frames/{leftover}", "old")
+    expect run_command("scene.json {tiny_frames}") == refusal_of(leftover)
+    expect read_file("frames/sky-0002.ppm") == "old" and read_file("frames/{leftover}") == "old"
+    expect read_file("frames/above-0000.ppm") is none
+  })
+}
+
+test "files that aren't frames, and all that's in folders below, are left alone" with scenarios {
+  expected = """
+    Rank  Night  Dust tail  Gas tail  From sun
+       1      1      0.00°    18.48°    42.88°
+       2      2      0.00°    18.24°    42.75°
+
+    Nights lost within 15° of the sun: 0 of 2
+    Grains: 408 released = 0 still tracked + 408 retired
+    """
+  others = [
+    "sky-final.ppm", "sky-0003.png", "sky-003.ppm", "sky-+0003.ppm", "sky--0003.ppm",
+    "Sky-0003.ppm", "my-sky-0003.ppm", "sky-0003.ppm.bak", "old/sky-0003.ppm", "sky-0004.ppm/file",
+  ]
+
+  with_tool(() => {
+    write_file("scene.json", circling_json.replace(`"lifetime_days": 10`, `"lifetime_days": 0`))
+    write_file("frames/sky-0002.ppm", "old")
+    for name in others { write_file("frames/{name}", "mine") }
+    expect run_command("scene.json {tiny_frames}") == CommandResult { stdout: expected + "\n" }
+    expect read_file_bytes("frames/sky-0002.ppm") is some(frame) and frame.starts_with("P6")
+    for name in others { expect read_file("frames/{name}") == "mine" }
+  })
 }
