@@ -365,3 +365,40 @@ test "files that aren't frames, and all that's in folders below, are left alone"
     for name in others { expect read_file("frames/{name}") == "mine" }
   })
 }
+
+type FewNights = Int where 1 <= it <= 3
+type SomeHours = Int where 12 <= it <= 80
+type FrameNumber = Int where 0 <= it <= 7
+type Digits = Int where 4 <= it <= 5
+
+test "a run either leaves a folder with only its own frames, or is refused and does nothing" (
+  nights: FewNights,
+  hours: SomeHours,
+  frames: List<(Bool, FrameNumber, Digits)>,
+) with scenarios {
+  earlier = frames.map(((is_sky, number, digits)) => {
+    view = if is_sky { "sky" } else { "above" }
+    "{view}-{number.zero_pad(digits)}.ppm"
+  })
+
+  with_tool(() => {
+    write_file("scene.json", circling_json.replace(`"nights": 2`, "\"nights\": {nights}"))
+    command = "scene.json --hours {hours} --width 4 --height 4"
+    fresh = run_command("{command} --out fresh")
+    expect fresh.exit_code == 0
+
+    for name in earlier { write_file("used/{name}", "old") }
+    outcome = run_command("{command} --out used")
+    leftovers = earlier.filter(name => read_file_bytes("fresh/{name}") is none)
+    if leftovers.is_empty() {
+      expect outcome == fresh
+      for name in earlier {
+        expect read_file_bytes("used/{name}") == read_file_bytes("fresh/{name}")
+      }
+    } else {
+      expect leftovers.any(name => outcome == refusal_of(name))
+      for name in earlier { expect read_file("used/{name}") == "old" }
+      expect earlier.has("above-0000.ppm") or read_file_bytes("used/above-0000.ppm") is none
+    }
+  })
+}
