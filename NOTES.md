@@ -8,8 +8,6 @@
   hours around it could be checked too, given the length of a night.
 - Should a scene with too many grains be refused? None is. A billion a day is in range, and took
   5 GB in its first 30 seconds with no message. The total could be estimated first, given a limit.
-- Should a run remove the frames that an earlier, longer run left in its folder? It removes none, so
-  a player goes on into the old show. It could remove them, or refuse such a folder.
 - Should frames' names sort in order past 9999? They don't: sky-10000.ppm sorts before sky-1001.ppm.
   A long show could use more digits throughout, but then one pattern wouldn't fit every show.
 
@@ -23,6 +21,7 @@
 7. A frame shows the view and the time that its name gives, and agrees with the printed list about
    the glare angle, the ranks and the tails' lengths.
 8. Dust within my glare angle never lengthens a tail.
+9. A run that's refused prints no list, and makes or changes no file. No run deletes a file.
 
 ## Other rules that a user would notice
 - The sun is ours, and a day is 24 hours on any planet.
@@ -40,7 +39,8 @@
 - A tail's length is the angle from the head to its end, and not the length of its curve.
 - The view from above zooms to keep the sun, the planet and the comet in the picture. The view from
   the planet has north up and one field of view for the whole show, which suits the best night.
-- Frames are numbered from 0000, which is day 0. A run replaces files with the same names.
+- Frames are numbered from 0000, which is day 0.
+- A link that's named like a frame counts as one, wherever it leads. A folder with such a name doesn't.
 - Captions are in capitals, and a character that the font lacks is shown as a question mark.
 - A name that would crowd out the night or the verdict is cut short, and ends in three dots. In a
   frame less than 340 pixels wide, captions may still overlap.

@@ -27,8 +27,13 @@ orbits, and `sky-0071.ppm` is the view from the planet, with a ring at the glare
 | `--hours N` | 24 | The time between frames. It doesn't change the ranking |
 | `--width N`, `--height N` | 960, 540 | A frame's size in pixels, up to 8192 |
 
-It exits with 1 if a file can't be read or saved, and with 2 for a wrong option or scene. If the list
-can't be printed it exits with 101, or at once with 141 if the pipe was closed.
+A run replaces the files that have its frames' names, and never deletes one. It refuses a folder that
+holds any other frame, since a player would go on into that. A frame is a file directly in the folder
+that's named `above-` or `sky-`, four or more digits, and `.ppm`.
+
+It exits with 1 if a file can't be read or saved or the folder is refused, and with 2 for a wrong
+option or scene. If the list can't be printed it exits with 101, or at once with 141 if the pipe was
+closed.
 
 ## Where a dust tail ends
 Dust thins out and has no tip, so its tail ends where all the dust beyond is too faint to see. That
@@ -101,6 +106,9 @@ Proved, and where each proof stops:
 - A run with `--out` that exits with 0 has saved both views of every frame, each under its own
   view's name, and frame N is drawn from the moment N times `--hours` into the show. Turning those
   into a file's name and bytes, in the right folder, is only tested.
+- Frames are only saved in a folder that passed the check for old ones. When the scene or the folder
+  is refused, no list is printed and no file or folder is made or changed. The command's only ways to
+  change the disk are to make folders and to save files. What it refuses is only tested.
 
 Only tested:
 - The orbits and the push of sunlight, against small steps of Newton's law.

@@ -10,6 +10,32 @@ import ./sky_view { SkyView }
 
 pub type Hours = Int where it >= 1
 
+// A frame that this run wouldn't replace, so a player would go on from this show into an older one.
+pub data Leftover { name: Text }
+
+// Fails with a Leftover if the folder has one. A link counts as a file, wherever it leads.
+pub fn check_folder(folder: Path, scene: Scene, hours: Hours) {
+  entries = io.list(folder) catch io.Error { reason: :missing | :not_folder, .. } { return }
+  for entry in entries {
+    if entry.stat.kind != :folder and is_leftover(entry.name, last_frame(scene, hours)) {
+      fail Leftover { name: entry.name }
+    }
+  }
+}
+
+fn is_leftover(name: Str, last: Int) -> Bool {
+  (view, some(rest)) = name.cut('-') else return false
+  digits = rest.strip_suffix(".ppm") else return false
+  is_frame =
+    view is "above" | "sky" and digits.size >= 4 and digits.bytes.all(byte => byte.is_digit())
+  is_replaced = digits.to_int() is some(frame) and frame <= last and name == file_name(view, frame)
+  is_frame and not is_replaced
+}
+
+fn last_frame(scene: Scene, hours: Hours) -> Int { scene.nights * 24 / hours }
+
+fn file_name(view: Str, frame: Int) -> Text { "{view}-{frame.zero_pad(4)}.ppm" }
+
 pub fn save_all(folder: Path, scene: Scene, sky: SkyView, screen: Screen, hours: Hours) {
   // Frame N is named for the view that drew it, from the moment N times `hours` into the show.
   claim before save(_, view, frame, canvas) { was_drawn(canvas, view, frame * hours * 3600) }
@@ -25,7 +51,7 @@ pub fn save_all(folder: Path, scene: Scene, sky: SkyView, screen: Screen, hours:
 
   io.make_folders(folder)
   var simulation = Simulation(scene)
-  for frame in 0..=scene.nights * 24 / hours {
+  for frame in 0..=last_frame(scene, hours) {
     snapshot = simulation.advance(frame * hours * seconds_per_hour)
     save(folder, "above", frame, above_view.draw(scene, screen, snapshot))
     save(folder, "sky", frame, sky.draw(scene, screen, snapshot))
@@ -49,5 +75,5 @@ spec fn was_drawn(canvas: Canvas, view: Str, time: Int) -> Bool {
 fn save(folder: Path, view: Str, frame: Int, canvas: Canvas) {
   claim if succeeds { io.save returned _ and io.save never failed }
 
-  io.save("{folder}/{view}-{frame.zero_pad(4)}.ppm", canvas.ppm(), durable: false)
+  io.save("{folder}/{file_name(view, frame)}", canvas.ppm(), durable: false)
 }

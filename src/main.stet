@@ -31,6 +31,9 @@ claim before report(_, _, glare) { is_users_glare(glare) }
 claim before SkyView.draw(view, _, _, _) { is_users_glare(view.glare) }
 claim before Sight.of(_, glare) { is_users_glare(glare) }
 
+// No file is ever deleted.
+claim never uses files except [files.read, io.make_folders, io.save]
+
 spec fn is_users_glare(glare: Degrees) -> Bool {
   any cli.read<Options> returned options { glare == options.glare }
 }
@@ -61,7 +64,22 @@ fn run(options: Options) {
 
   claim if succeeds and options.out is not none { frames.save_all returned _ }
 
+  // The folder was checked for the frames that are saved in it.
+  claim before frames.save_all(folder, scene, _, _, hours) {
+    last frames.check_folder(checked, planned, interval) returned _
+      and identical(folder, checked)
+      and identical(scene, planned)
+      and hours == interval
+  }
+
+  // A run that's refused prints no list, and makes or changes no file.
+  claim if Scene.parse failed or frames.check_folder failed {
+    fails and Console.print never called and io.make_folders never called and io.save never called
+  }
+
   scene = Scene.parse(io.read(options.scene.path()))
+  if options.out is some(folder) { frames.check_folder(folder.path(), scene, options.hours) }
+
   survey = Survey.of(scene, options.glare)
   best = best_nights(survey.nights, options.glare, options.top)
   Console.print(report(survey, best, options.glare))
@@ -71,6 +89,8 @@ fn run(options: Options) {
     frames.save_all(folder.path(), scene, sky, screen, options.hours)
   }
 }
+
+const leftover_advice: LogLine = "Clear the old frames or choose another folder."
 
 fn main() -> u8 {
   // The options are run as they were given, and the exit code is 0 only if that succeeded.
@@ -87,6 +107,10 @@ fn main() -> u8 {
   run(options) catch failure {
     return match failure {
       json.Error(e) => io.report(2, "comet: in the scene: {e}")
+      frames.Leftover(frame) => io.report(
+        1,
+        "comet: the --out folder has {frame.name}, which this run wouldn't replace. {leftover_advice}",
+      )
       io.Error(e) => io.report(1, "comet: {e}")
     }
   }

@@ -164,12 +164,12 @@ test "one frame that can't be saved fails the command, though the others could b
   })
 }
 
-test "a run replaces frames with the same names, and leaves the others" with scenarios {
+test "a run replaces frames with the same names, and leaves other files" with scenarios {
   with_tool(() => {
-    for frame in ["0000", "0001"] { write_file("show/sky-{frame}.ppm", "earlier") }
+    for frame in ["0000", "001"] { write_file("show/sky-{frame}.ppm", "earlier") }
     expect run_command("scene.json --hours 9999 {small_frames}").exit_code == 0
     expect captions_of("sky", 0).top_left == "COMET LANTERN, NIGHT 0"
-    expect read_file("show/sky-0001.ppm") == "earlier"
+    expect read_file("show/sky-001.ppm") == "earlier"
   })
 }
 

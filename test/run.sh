@@ -28,3 +28,12 @@ done
 cmp report report-again
 cmp frames/above-0002.ppm again/above-0001.ppm
 cmp frames/sky-0002.ppm again/sky-0001.ppm
+
+# That shorter run is refused the longer one's folder, and changes nothing there.
+cksum frames/* > before
+status=0
+"$PROGRAM" scene.json --out frames --hours 480 > refused 2> message || status=$?
+[ "$status" -eq 1 ]
+[ ! -s refused ]
+grep -q above-0002.ppm message
+cksum frames/* | cmp - before
