@@ -41,3 +41,14 @@ test "the defaults are those in README.md" {
   expect (scene.dust.speed_m_s, scene.dust.lifetime_days) == (500.0, 60.0)
   expect scene.outbursts[0].speed_m_s == 1000.0
 }
+
+const too_many = "more than 20000000 grains would be released. Reduce grains_per_day, lifetime_days or the outbursts."
+
+test "a scene with too many grains is refused, wherever they come from" {
+  expect refusal(": 30 }", `: 30, "grains_per_day": 1000000000 }`) == too_many
+  expect refusal("50000", "1000000000") == too_many
+
+  // This has 19 million during the show, and 1.5 million before it.
+  expect refusal(": 30 }", `: 30, "grains_per_day": 73000 }`) == too_many
+  expect refusal(": 30 }", `: 30, "grains_per_day": 73000, "lifetime_days": 0 }`) == "accepted"
+}
