@@ -52,3 +52,50 @@ test "a scene with too many grains is refused, wherever they come from" {
   expect refusal(": 30 }", `: 30, "grains_per_day": 73000 }`) == too_many
   expect refusal(": 30 }", `: 30, "grains_per_day": 73000, "lifetime_days": 0 }`) == "accepted"
 }
+
+type FewNights = Int where 1 <= it <= 3
+type FewDays = F64 where 0.0 <= it <= 5.0
+type NearSun = F64 where 0.1 <= it <= 2.0
+type FewGrains = Int where 1 <= it <= 20
+
+test "any scene is accepted if its report would give 20,000,000 grains, and refused with one more" (
+  orbit: Orbit,
+  perihelion_au: NearSun,
+  passed: FewDays,
+  nights: FewNights,
+  lifetime_days: FewDays,
+  grains_per_day: FewGrains,
+  bursts: List<FewGrains>,
+) {
+  expect_exact_limit(Scene {
+    ..light_lantern(),
+    nights,
+    comet: Orbit { ..orbit, perihelion_au, perihelion_day: 2.0 - passed },
+    dust: Dust { ..light_lantern().dust, grains_per_day, lifetime_days },
+    outbursts: bursts.map(grains => Outburst { day: F64(nights) - 1.0 / F64(grains), grains }),
+  })
+}
+
+test "the limit is exact for a sungrazer, and over years of a short orbit" {
+  (perihelion_au, eccentricity) = each((0.005, 10.0), (0.3, 0.5), (1.0, 0.0))
+  expect_exact_limit(Scene {
+    ..light_lantern(),
+    nights: 2,
+    comet: Orbit { perihelion_au, eccentricity },
+    dust: Dust { ..light_lantern().dust, grains_per_day: 9, lifetime_days: each(1000.0, 999.123) },
+    outbursts: [],
+  })
+}
+
+// Tops the scene up with one more outburst, by the count that following every grain gives.
+fn expect_exact_limit(scene: Scene) {
+  room = 20_000_000 - Survey.of(scene, 0.0).released
+  expect outcome_with(scene, room) == "accepted"
+  expect outcome_with(scene, room + 1) == too_many
+}
+
+fn outcome_with(scene: Scene, grains: Int) -> Text {
+  fuller = Scene { ..scene, outbursts: scene.outbursts + [Outburst { day: 0.0, grains }] }
+  _ = Scene.parse(json.encode(fuller)) catch e { return "{e}" }
+  "accepted"
+}
