@@ -6,8 +6,6 @@
 - Must the comet be clear of the glare all night? A night is judged at one instant. The example's
   night 54 is 15.23° from the sun and can be listed, though it's within 15° six hours later. The
   hours around it could be checked too, given the length of a night.
-- Should a scene with too many grains be refused? None is. A billion a day is in range, and took
-  5 GB in its first 30 seconds with no message. The total could be estimated first, given a limit.
 - Should frames' names sort in order past 9999? They don't: sky-10000.ppm sorts before sky-1001.ppm.
   A long show could use more digits throughout, but then one pattern wouldn't fit every show.
 

@@ -76,9 +76,12 @@ day 0, and those grains count like any others. A field with no default is requir
 | `grains` | | 1 to a billion | Extra grains, each as bright as any other. Scale it with `grains_per_day` |
 | `speed_m_s` | 1,000 | 0 to 10,000 | As in `dust` |
 
-On four cores the example takes about 15 seconds, or 3 without frames. Ranking with 8 million grains
-takes 45 seconds and 1 GB, and frames of 8192 by 8192 need 6 GB. Nothing limits the total of grains,
-so a scene that's in range can still run out of memory.
+A scene is refused if it would release more than 20,000,000 grains, counting its outbursts and the
+days before the show.
+
+On four cores the example takes about 25 seconds, or 5 without frames. Counting the grains takes a
+moment, or up to 8 seconds for the longest show and lifetime. Tracking 20 million at once needs 3 GB
+and a few seconds a night, and frames of 8192 by 8192 need 6 GB.
 
 ## What's proved and what's tested
 Proved, and where each proof stops:
@@ -108,7 +111,9 @@ Proved, and where each proof stops:
   into a file's name and bytes, in the right folder, is only tested.
 - Frames are only saved in a folder that passed the check for old ones. When the scene or the folder
   is refused, no list is printed and no file or folder is made or changed. The command's only ways to
-  change the disk are to make folders and to save files. What it refuses is only tested.
+  change the disk are to make folders and to save files. Which folders are refused is only tested.
+- A scene passes the check against 20,000,000 grains before any grain is followed, and before the
+  folder is checked. That the check counts just what the report would is only tested.
 
 Only tested:
 - The orbits and the push of sunlight, against small steps of Newton's law.

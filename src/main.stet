@@ -7,7 +7,7 @@ import ./frames
 import ./geometry { Degrees }
 import ./ranking { Count, best_nights, is_in_date_order }
 import ./report { report }
-import ./scene { Scene }
+import ./scene { Scene, TooManyGrains }
 import ./sky_view { SkyView }
 import ./survey { Sight, Survey }
 
@@ -64,6 +64,12 @@ fn run(options: Options) {
 
   claim if succeeds and options.out is not none { frames.save_all returned _ }
 
+  // The scene is accepted before the folder is looked at, and before any grain is followed.
+  claim before frames.check_folder(_, _, _) { Scene.parse returned _ }
+  claim before Survey.of(scene, _) {
+    last Scene.parse returned accepted and identical(scene, accepted)
+  }
+
   // The folder was checked for the frames that are saved in it.
   claim before frames.save_all(folder, scene, _, _, hours) {
     last frames.check_folder(checked, planned, interval) returned _
@@ -107,6 +113,7 @@ fn main() -> u8 {
   run(options) catch failure {
     return match failure {
       json.Error(e) => io.report(2, "comet: in the scene: {e}")
+      TooManyGrains(e) => io.report(2, "comet: in the scene: {e}")
       frames.Leftover(frame) => io.report(
         1,
         "comet: the --out folder has {frame.name}, which this run wouldn't replace. {leftover_advice}",

@@ -402,3 +402,23 @@ test "a run either leaves a folder with only its own frames, or is refused and d
     }
   })
 }
+
+test "too many grains are refused before the folder is, with no list and no frame" with scenarios {
+  // The steady release is 2,448 grains, so that outburst makes one too many.
+  scene = each(
+    circling_json.replace(": 100,", ": 1000000000,"),
+    circling_json.replace(`"nights"`, `"outbursts": [{ "day": 1, "grains": 19997553 }], "nights"`),
+  )
+
+  stderr = "comet: in the scene: more than 20000000 grains would be released. "
+    + "Reduce grains_per_day, lifetime_days or the outbursts.\n"
+  with_tool(() => {
+    write_file("scene.json", scene)
+    write_file("frames/sky-0003.ppm", "old")
+    for options in ["", "--out frames", "--out fresh"] {
+      expect run_command("scene.json {options}") == CommandResult { exit_code: 2, stderr }
+    }
+
+    expect read_file_bytes("fresh/above-0000.ppm") is none
+  })
+}

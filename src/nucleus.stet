@@ -1,5 +1,6 @@
 // The comet's nucleus, which decides when grains are released and how they set out.
 import json { Json }
+import parallel
 import random
 import ./calendar { Instant, Second, seconds_per_day, to_days }
 import ./cloud { Grain }
@@ -44,6 +45,10 @@ fn to_seconds(days: Days) -> Second {
 // calls.
 const tick_seconds = 600
 
+fn tick_length(start: Instant, until: Instant) -> Int {
+  min(tick_seconds - start.floor_mod(tick_seconds), until - start)
+}
+
 const au_per_day_in_m_s = 149_597_870_700.0 / 86_400.0
 
 pub type Nucleus {
@@ -79,7 +84,7 @@ pub fn Nucleus.release_until(edit self, until: Instant) -> List<Grain> {
   var grains = List<Grain>()
   while @now < until {
     start = @now
-    length = min(tick_seconds - start.floor_mod(tick_seconds), until - start)
+    length = tick_length(start, until)
     grains.append(@release_steadily(start, length))
     if start >= 0 { grains.append(@release_outbursts(start, length)) }  // None is due before.
     @now = start + length
@@ -93,7 +98,7 @@ fn Nucleus.release_steadily(edit self, start: Instant, length: Int) -> List<Grai
   claim result.size == Nucleus.launch.calls.size
 
   var grains = List<Grain>()
-  for _ in 0..@count_due(start, length) {
+  for _ in 0..@count_due(@flow(start, length)) {
     released_at = start + @rng.below(length)
     grains.push(@launch(released_at, @dust.speed_m_s))
   }
@@ -132,10 +137,38 @@ spec fn has_released(grains: [Grain], outburst: Outburst) -> Bool {
   grains.count(grain => grain.released_at == outburst.time()) >= outburst.grains
 }
 
+// The longest show has 29 million ticks to count, so the cores share them, this many at a time.
+const ticks_per_batch = 20_000
+
+// Returns whether more than `limit` grains would be released on the way to `until`. It makes no
+// grain, but counts by the same ticks and rounding as release_until, so the two agree exactly.
+pub fn Nucleus.would_exceed(take self, limit: Int, until: Instant) -> Bool {
+  due = @outbursts.filter(outburst => @now <= outburst.time() < until)
+  var count = due.sum(outburst => Int(outburst.grains))
+  while count <= limit and @now < until {
+    var ticks = List<(Instant, Int)>()
+    while ticks.size < ticks_per_batch and @now < until {
+      length = tick_length(@now, until)
+      ticks.push((@now, length))
+      @now += length
+    }
+
+    flows = parallel.map(ticks, ((start, length)) => @flow(start, length))
+    for flow in flows { count += @count_due(flow) }
+  }
+
+  count > limit
+}
+
 // Ice boils off in proportion to the sunlight on it, and takes the dust along.
-fn Nucleus.count_due(edit self, start: Instant, length: Int) -> Int {
+fn Nucleus.flow(self, start: Instant, length: Int) -> F64 {
   position = @orbit.motion_on(to_days(start + length / 2)).position
-  due = @owed + F64(@dust.grains_per_day) * to_days(length) / position.length_squared()
+  F64(@dust.grains_per_day) * to_days(length) / position.length_squared()
+}
+
+// Turns a tick's flow into whole grains, and carries the rest.
+fn Nucleus.count_due(edit self, flow: F64) -> Int {
+  due = @owed + flow
   @owed = due - due.floor()
   due.floor().to_int() else panic("the comet stays outside the sun")
 }

@@ -1,4 +1,5 @@
 // What several modules' tests share.
+import json
 import ./camera { Camera }
 import ./canvas { Canvas, Light }
 import ./geometry { Vector }
@@ -12,7 +13,8 @@ pub fn light_lantern_json() -> Text {
   lantern_json.replace("50000", "500").replace(": 30 }", `: 30, "grains_per_day": 20 }`)
 }
 
-pub fn light_lantern() -> Scene { Scene.parse(light_lantern_json()) }
+// Scene.parse would count its grains again at every call.
+pub fn light_lantern() -> Scene { json.decode_strict<Scene>(light_lantern_json()) }
 
 pub fn snapshot_on(night: Int, scene: Scene = light_lantern()) -> Snapshot {
   var simulation = Simulation(scene)

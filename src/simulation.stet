@@ -38,7 +38,7 @@ pub fn Simulation.new(scene: Scene) -> Simulation {
   // Dust is followed from one lifetime before day 0.
   claim result.cloud.now == -scene.dust.lifetime()
 
-  nucleus = Nucleus(scene.comet, scene.dust, scene.outbursts, scene.seed)
+  nucleus = scene.nucleus()
   cloud = Cloud(scene.dust.lifetime(), nucleus.now)
   Simulation { scene, nucleus, cloud }
 }
