@@ -1,14 +1,5 @@
 # Notes
 
-## Open questions
-- Which tail's length ranks a night? It's whichever looks longer that night, and both are printed.
-  It could be the dust's alone, or the presenter's choice.
-- Must the comet be clear of the glare all night? A night is judged at one instant. The example's
-  night 54 is 15.23° from the sun and can be listed, though it's within 15° six hours later. The
-  hours around it could be checked too, given the length of a night.
-- Should frames' names sort in order past 9999? They don't: sky-10000.ppm sorts before sky-1001.ppm.
-  A long show could use more digits throughout, but then one pattern wouldn't fit every show.
-
 ## Rules that must always hold
 1. The gas tail always points away from the sun.
 2. Grains released equal grains still tracked plus grains retired, counting those from before day 0.
@@ -26,7 +17,7 @@
 - A night is one instant, seen from the planet's center. There's no horizon, moon or weather.
 - The glare angle is measured from the sun's center to the comet's head, or to a grain.
 - Dust that's clear of the glare counts even if the glare lies between it and the head.
-- Nights whose tails tie are listed earliest first.
+- The longer of its two tails ranks a night. Nights whose tails tie are listed earliest first.
 - Each doubling of the radius gets as many grains as any other. Small grains leave faster, in any
   direction, and all leave faster near the sun.
 - An outburst's day is rounded up to a whole second, which must still be before the last night.
@@ -37,7 +28,8 @@
 - A tail's length is the angle from the head to its end, and not the length of its curve.
 - The view from above zooms to keep the sun, the planet and the comet in the picture. The view from
   the planet has north up and one field of view for the whole show, which suits the best night.
-- Frames are numbered from 0000, which is day 0.
+- Frames are numbered from 0000, which is day 0. Past 9999 they get more digits, so their names no
+  longer sort in order.
 - A link that's named like a frame counts as one, wherever it leads. A folder with such a name doesn't.
 - Captions are in capitals, and a character that the font lacks is shown as a question mark.
 - A name that would crowd out the night or the verdict is cut short, and ends in three dots. In a
