@@ -22,7 +22,8 @@
   direction, and all leave faster near the sun.
 - An outburst's day is rounded up to a whole second, which must still be before the last night.
 - `lifetime_days` is rounded up to a whole second too, so the dust starts on a whole second.
-- Only age retires a grain. Grains don't hit the sun or the planet, and the planet doesn't pull them.
+- Only age retires a grain. Grains don't hit the sun or the planet, and the planet doesn't pull
+  them.
 - The gas tail isn't made of grains, and outbursts don't change it. It's twice `gas_tail_au` long at
   the sun, and shrinks with distance.
 - A tail's length is the angle from the head to its end, and not the length of its curve.
@@ -30,7 +31,8 @@
   the planet has north up and one field of view for the whole show, which suits the best night.
 - Frames are numbered from 0000, which is day 0. Past 9999 they get more digits, so their names no
   longer sort in order.
-- A link that's named like a frame counts as one, wherever it leads. A folder with such a name doesn't.
+- A link that's named like a frame counts as one, wherever it leads. A folder with such a name
+  doesn't.
 - Captions are in capitals, and a character that the font lacks is shown as a question mark.
 - A name that would crowd out the night or the verdict is cut short, and ends in three dots. In a
   frame less than 340 pixels wide, captions may still overlap.

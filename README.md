@@ -27,9 +27,9 @@ orbits, and `sky-0071.ppm` is the view from the planet, with a ring at the glare
 | `--hours N` | 24 | The time between frames. It doesn't change the ranking |
 | `--width N`, `--height N` | 960, 540 | A frame's size in pixels, up to 8192 |
 
-A run replaces the files that have its frames' names, and never deletes one. It refuses a folder that
-holds any other frame, since a player would go on into that. A frame is a file directly in the folder
-that's named `above-` or `sky-`, four or more digits, and `.ppm`.
+A run replaces the files that have its frames' names, and never deletes one. It refuses a folder
+that holds any other frame, since a player would go on into that. A frame is a file directly in the
+folder that's named `above-` or `sky-`, four or more digits, and `.ppm`.
 
 It exits with 1 if a file can't be read or saved or the folder is refused, and with 2 for a wrong
 option or scene. If the list can't be printed it exits with 101, or at once with 141 if the pipe was
@@ -40,7 +40,8 @@ Dust thins out and has no tip, so its tail ends where all the dust beyond is too
 is fainter than one day's fresh dust (`grains_per_day` grains, lit as at 1 AU from the sun) would be
 at 0.5 AU from the head. A grain fades with age, and counts a quarter as much at twice the distance
 from the sun or from the head. No grain supplies more than an eighth of that light, so fewer than
-eight make no tail. A grain that's seen at the `--glare` angle from the sun, or nearer, supplies none.
+eight make no tail. A grain that's seen at the `--glare` angle from the sun, or nearer, supplies
+none.
 
 The frames show fainter dust beyond that end, and the dust in the glare, so a tail can look longer
 than the list and the caption say.
@@ -89,17 +90,18 @@ Proved, and where each proof stops:
   lies on the line from the sun through the head, and no point of it is on the head's sunward side.
   Working out its length, and painting it there, are only tested.
 - Dust is followed from one lifetime before day 0, and each grain that leaves the nucleus is counted
-  as released. Grains released equal grains still tracked plus grains retired, and a grain is retired
-  only when the scene's lifetime is over. How many leave steadily, and turning days into seconds, are
-  only tested.
+  as released. Grains released equal grains still tracked plus grains retired, and a grain is
+  retired only when the scene's lifetime is over. How many leave steadily, and turning days into
+  seconds, are only tested.
 - No grain is tracked, or given a position to draw or measure, before its release.
 - At each outburst's moment, at least its number of grains is released. That the nucleus is given
   the scene's outbursts, and that two at one moment add up, are only tested.
 - A night is never listed when its measured angle from the sun is within the `--glare` that was
   given. Night N has the angles that were measured N days into the show, from where the planet then
   was. The measuring itself is only tested.
-- The list and the captions measure their tails with the `--glare` that was given, and a grain that's
-  measured to be within it is given no light. Adding up the light into a length is only tested.
+- Every measurement of the tails, for the list or a caption, is given that same `--glare`, and the
+  rule for one grain gives it no light within a glare angle. Applying that rule to each grain, and
+  adding up the light into a length, are only tested.
 - The longest measured tail comes first, listed nights that tie are in date order, and none is
   listed twice. No clear night is passed over for a worse one, and the list is shorter than `--top`
   only if too few nights are clear. Printing it is only tested.
@@ -110,8 +112,9 @@ Proved, and where each proof stops:
   view's name, and frame N is drawn from the moment N times `--hours` into the show. Turning those
   into a file's name and bytes, in the right folder, is only tested.
 - Frames are only saved in a folder that passed the check for old ones. When the scene or the folder
-  is refused, no list is printed and no file or folder is made or changed. The command's only ways to
-  change the disk are to make folders and to save files. Which folders are refused is only tested.
+  is refused, no list is printed and no file or folder is made or changed. The command's only ways
+  to change the disk are to make folders and to save files. Which folders are refused is only
+  tested.
 - A scene passes the check against 20,000,000 grains before any grain is followed, and before the
   folder is checked. That the check counts just what the report would is only tested.
 
