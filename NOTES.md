@@ -5,16 +5,27 @@
 2. Grains released equal grains still tracked plus grains retired, counting those from before day 0.
 3. No grain appears before its release, even if that was before day 0.
 4. A night is never recommended when the comet lies within my glare angle of the sun.
-5. The longest tail comes first, and no night clear of the glare is passed over for a worse one.
+5. The longest tail comes first, and no night that's clear of the glare, and in sight from my site
+   if I have one, is passed over for a worse one.
 6. Grains come faster near the sun, and sunlight pushes the small ones farther out.
 7. A frame shows the view and the time that its name gives, and agrees with the printed list about
    the glare angle, the ranks and the tails' lengths.
 8. Dust within my glare angle never lengthens a tail.
 9. A run that's refused prints no list, and makes or changes no file. No run deletes a file.
+10. A night is never recommended unless, at its listed time, it's dark at my site and the head is
+    high enough.
+11. Dust on or below my horizon never lengthens a tail.
+12. A night's dome frame agrees with the list about the time, the lengths, the rank and where the
+    head is.
 
 ## Other rules that a user would notice
 - The sun is ours, and a day is 24 hours on any planet.
-- A night is one instant, seen from the planet's center. There's no horizon, moon or weather.
+- A night is one instant, seen from the planet's center. There's no moon or weather, and no horizon
+  without a site.
+- Altitudes are compared to a billionth of a degree. So a sun that's exactly `dark_deg` down counts
+  as dark, and two minutes that mirror each other tie.
+- A head that's straight overhead has azimuth 0. When the sun is straight over a pole it's equally
+  high all day, and which way the sky faces at 12:00 is arbitrary.
 - The glare angle is measured from the sun's center to the comet's head, or to a grain.
 - Dust that's clear of the glare counts even if the glare lies between it and the head.
 - The longer of its two tails ranks a night. Nights whose tails tie are listed earliest first.
@@ -36,4 +47,8 @@
 - Captions are in capitals, and a character that the font lacks is shown as a question mark.
 - A name that would crowd out the night or the verdict is cut short, and ends in three dots. In a
   frame less than 340 pixels wide, captions may still overlap.
+- The dome shows no sun, twilight or glare ring, even if the sun is up at 00:00. N, E, S and W are
+  just inside the circle. Its lengths are the two tails', without the angle from the sun.
+- A dome's title that's too long for its corner has the night on a second line, and there a name of
+  more than 26 characters is cut short.
 - A scene with an unknown field is refused.
