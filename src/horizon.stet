@@ -1,0 +1,34 @@
+// Where things stand in the sky, for someone on the planet.
+import ./geometry { Vector }
+
+// In degrees above the horizon.
+pub type Altitude = F64 where -90.0 <= it <= 90.0
+
+// In whole degrees. North is 0, and east is 90.
+pub type Azimuth = Int where 0 <= it < 360
+
+// `up` and `north` are unit vectors at right angles.
+pub data Horizon { eye: Vector, up: Vector, north: Vector }
+
+pub fn Horizon.east(self) -> Vector { @north.cross(@up) }
+
+// Altitudes are rounded this finely, so that the arithmetic's own errors don't settle a tie. Ties
+// are common: at the equator, the sun is exactly on the horizon at 18:00 every day.
+const steps_per_degree = 1e9
+
+// A point that's at the eye counts as on the horizon.
+pub fn Horizon.altitude(self, point: Vector) -> Altitude {
+  offset = point - @eye
+  degrees = offset.dot(@up).atan2(offset.cross(@up).length()).to_degrees()
+  (degrees * steps_per_degree).round() / steps_per_degree
+}
+
+pub fn Horizon.hides(self, point: Vector) -> Bool { @altitude(point) <= 0.0 }
+
+pub fn Horizon.azimuth(self, point: Vector) -> Azimuth {
+  if @altitude(point) == 90.0 { return 0 }
+  offset = point - @eye
+  degrees = offset.dot(@east()).atan2(offset.dot(@north)).to_degrees()
+  whole = degrees.round().to_int() else panic("an angle is a small number")
+  whole.floor_mod(360)
+}

@@ -1,0 +1,92 @@
+// A place on the planet, and when to look for the comet from there.
+import json { Json }
+import math { tau }
+import ./calendar { Minute, midnight, minutes_per_day }
+import ./geometry { Degrees, Vector, sun, xyz }
+import ./horizon { Altitude, Azimuth, Horizon }
+
+type Latitude = F64 where -89.0 <= it <= 89.0, "must be -89 to 89"
+type FromHorizon = F64 where 0.0 <= it <= 90.0, "must be 0 to 90"
+
+pub data Site {
+  latitude_deg: Latitude,
+  tilt_deg: Degrees = 23.44,
+  dark_deg: FromHorizon = 12.0,
+  lowest_deg: FromHorizon = 5.0,
+}
+
+pub Site is Json
+
+// A night's time, with the horizon and the head's place in the sky at that time.
+pub data Viewing {
+  time: Minute,
+  horizon: Horizon,
+  altitude: Altitude,
+  azimuth: Azimuth,
+  minutes: Size,  // How many are dark with the head high enough.
+}
+
+// Only the sky turns. The planet and the head stay where they are all night.
+pub fn Site.viewing(self, planet: Vector, head: Vector) -> Viewing {
+  spin = @spin(planet)
+  var time: Minute = midnight, highest = -F64.infinity(), minutes = 0
+  for minute in 0..minutes_per_day {
+    horizon = spin.horizon(minute)
+    if horizon.altitude(sun) > -@dark_deg { continue }
+    altitude = horizon.altitude(head)
+    if altitude >= @lowest_deg { minutes += 1 }
+    if altitude > highest {
+      time = minute
+      highest = altitude
+    }
+  }
+
+  horizon = spin.horizon(time)
+  Viewing {
+    time,
+    horizon,
+    altitude: horizon.altitude(head),
+    azimuth: horizon.azimuth(head),
+    minutes,
+  }
+}
+
+// How a site is carried around the pole. `noon` and `evening` are the points of the sky's equator
+// that are highest at 12:00 and at 18:00.
+type Spin {
+  planet: Vector,
+  pole: Vector,
+  noon: Vector,
+  evening: Vector,
+  latitude_sine: F64,
+  latitude_cosine: F64,
+}
+
+fn Site.spin(self, planet: Vector) -> Spin {
+  (tilt, latitude) = (@tilt_deg.to_radians(), @latitude_deg.to_radians())
+  pole = xyz(0.0, tilt.sin(), tilt.cos())
+
+  // The sun's place along the equator is found as an angle, so there's one even over a pole.
+  equinox = xyz(1.0, 0.0, 0.0)
+  solstice = pole.cross(equinox)
+  angle = (sun - planet).dot(solstice).atan2((sun - planet).dot(equinox))
+  noon = equinox * angle.cos() + solstice * angle.sin()
+  Spin {
+    planet,
+    pole,
+    noon,
+    evening: pole.cross(noon),
+    latitude_sine: latitude.sin(),
+    latitude_cosine: latitude.cos(),
+  }
+}
+
+fn Spin.horizon(self, minute: Minute) -> Horizon {
+  turn = tau * F64(minute) / F64(minutes_per_day)
+  outward = @noon * turn.cos() + @evening * turn.sin()
+  Horizon {
+    eye: @planet,
+    up: @pole * @latitude_sine + outward * @latitude_cosine,
+    north: @pole * @latitude_cosine - outward * @latitude_sine,
+  }
+}
