@@ -7,20 +7,27 @@ pub type Count = Int where it >= 1
 // A comet that's exactly at the glare angle counts as within it.
 pub fn is_in_glare(sight: Sight, glare: Degrees) -> Bool { sight.to_sun <= glare }
 
+// No dark minute has the head high enough. Without a site, no night is out of sight.
+pub fn is_out_of_sight(sight: Sight) -> Bool { sight.viewing?.minutes == 0 }
+
 // Returns at most `count` nights, the best first. Nights that tie keep their order.
 pub fn best_nights(nights: [Night], glare: Degrees, count: Count) -> List<Night> {
   // A night is never recommended when the comet lies within the glare angle of the sun.
   claim every night in result { night.sight.to_sun > glare and nights.has(night) }
 
-  // The list is only cut short by the glare.
-  claim result.size == min(count, nights.count(night => night.sight.to_sun > glare))
+  // Nor is a night that's out of sight from the site.
+  claim every night in result { is_in_sight(night.sight) }
+
+  // Nothing else cuts the list short.
+  claim result.size
+    == min(count, nights.count(night => night.sight.to_sun > glare and is_in_sight(night.sight)))
 
   // The longest tail comes first.
   claim every place in 1..result.size { is_as_long(result[place - 1].sight, result[place].sight) }
 
-  // No night that's clear of the glare is passed over for a worse one.
+  // No night that's clear of the glare and in sight is passed over for a worse one.
   claim every night in nights {
-    if night.sight.to_sun > glare and not result.has(night) {
+    if night.sight.to_sun > glare and is_in_sight(night.sight) and not result.has(night) {
       every chosen in result { is_as_long(chosen.sight, night.sight) }
     }
   }
@@ -36,9 +43,14 @@ pub fn best_nights(nights: [Night], glare: Degrees, count: Count) -> List<Night>
     }
   }
 
-  var clear = nights.filter(night => not is_in_glare(night.sight, glare))
+  var clear =
+    nights.filter(night => not is_in_glare(night.sight, glare) and not is_out_of_sight(night.sight))
   clear.sort_by(night => -night.sight.longer_tail())
   clear.first_items(count)
+}
+
+pub spec fn is_in_sight(sight: Sight) -> Bool {
+  if sight.viewing is some(viewing) { viewing.minutes > 0 }
 }
 
 // One of the first sight's tails is at least as long as both of the second's.

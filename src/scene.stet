@@ -4,6 +4,7 @@ import ./calendar { seconds_per_day }
 import ./gas
 import ./nucleus { Dust, Nucleus, Outburst }
 import ./orbit { Orbit }
+import ./site { Site }
 
 pub type NightNumber = Int where 1 <= it <= 100_000
 
@@ -16,6 +17,7 @@ pub data Scene {
   outbursts: List<Outburst> = [],
   gas_tail_au: gas.Length = 0.25,
   seed: Int = 1,
+  site: Site? = none,
 }
   where outbursts.all(outburst => outburst.time() < nights * seconds_per_day),
     "each outburst's day must come before the last night"

@@ -26,6 +26,19 @@ test "a mistake is refused, and the message says where it is" {
     == `"comet": line 7: the name at column 5 isn't allowed here`
 }
 
+fn site_refusal(fields: Str) -> Text { refusal(`"nights"`, `"site": {` + fields + `}, "nights"`) }
+
+test "a site is checked like the other parts" {
+  expect site_refusal("") == `"site.latitude_deg": is needed`
+  expect site_refusal(`"latitude_deg": -89.1`) == `"site.latitude_deg": must be -89 to 89`
+  expect site_refusal(`"latitude_deg": 0, "tilt": 1`).ends_with("Did you mean tilt_deg?")
+
+  (field, most) = each(("tilt_deg", 180), ("dark_deg", 90), ("lowest_deg", 90))
+  value = each(-1, 0, most, most + 1)
+  expect site_refusal("\"latitude_deg\": 89, \"{field}\": {value}")
+    == if 0 <= value <= most { "accepted" } else { "\"site.{field}\": must be 0 to {most}" }
+}
+
 test "an outburst at the very end of the show is either released or refused" {
   late = Scene.parse(light_lantern_json().replace("51.5", "119.99998"))
   expect Survey.of(late, 0.0).released == Survey.of(light_lantern(), 0.0).released

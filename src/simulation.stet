@@ -5,6 +5,7 @@ import ./gas { GasTail }
 import ./geometry { Vector }
 import ./nucleus { Nucleus }
 import ./scene { Scene }
+import ./site { Viewing }
 
 pub type Simulation { pub readonly scene: Scene, nucleus: Nucleus, pub readonly cloud: Cloud }
   claim @nucleus.now == @cloud.now
@@ -19,6 +20,9 @@ pub data Snapshot {
   // The light of one day's fresh dust at 1 AU. Brightness is measured against this, so that
   // following more grains makes a tail smoother, and not brighter or longer.
   daily_light: F64,
+
+  // When and where to look, if the scene has a site.
+  viewing: Viewing? = none,
 }
 
 pub fn Snapshot.comet(self) -> Vector { @gas.head }
@@ -73,11 +77,14 @@ pub fn Simulation.advance(edit self, time: Second) -> Snapshot {
   }
 
   day = to_days(time)
+  planet = @scene.planet.motion_on(day).position
+  head = @scene.comet.motion_on(day).position
   Snapshot {
     time,
-    planet: @scene.planet.motion_on(day).position,
-    gas: GasTail(@scene.comet.motion_on(day).position, @scene.gas_tail_au),
+    planet,
+    gas: GasTail(head, @scene.gas_tail_au),
     dust: @cloud.specks(),
     daily_light: F64(@scene.dust.grains_per_day),
+    viewing: @scene.site.map(site => site.viewing(planet, head)),
   }
 }

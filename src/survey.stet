@@ -6,9 +6,10 @@ import ./geometry { Degrees, degrees_apart, sun }
 import ./nucleus { Nucleus }
 import ./scene { NightNumber, Scene }
 import ./simulation { Simulation, Snapshot }
+import ./site { Viewing }
 
-// These are angles in the planet's sky, from the comet's head.
-pub data Sight { to_sun: Degrees, dust_tail: Degrees, gas_tail: Degrees }
+// The angles are in the planet's sky, from the comet's head. There's a viewing if there's a site.
+pub data Sight { to_sun: Degrees, dust_tail: Degrees, gas_tail: Degrees, viewing: Viewing? = none }
 
 pub data Night { number: NightNumber, sight: Sight }
 
@@ -50,6 +51,7 @@ pub fn Sight.of(snapshot: Snapshot, glare: Degrees) -> Sight {
     to_sun: degrees_apart(snapshot.planet, snapshot.comet(), sun),
     dust_tail: dust_tail_degrees(snapshot, glare),
     gas_tail: degrees_apart(snapshot.planet, snapshot.comet(), snapshot.gas.tip()),
+    viewing: snapshot.viewing,
   }
 }
 
