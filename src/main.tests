@@ -562,3 +562,20 @@ test "a site that's out of range is refused" with scenarios {
     expect run_command("scene.json") == CommandResult { exit_code: 2, stderr }
   })
 }
+
+test "dust below the horizon is tracked, but isn't part of the tail in the list or a frame"
+    with scenarios {
+  expected = """
+    Rank  Night  Dust tail  Gas tail  From sun   Time  Altitude  Azimuth  Minutes
+       1      1      3.17°    41.92°    24.43°  05:07     1.88°      75°        4
+
+    Nights lost within 15° of the sun: 0 of 1
+    Other nights out of sight: 0 of 1
+    Grains: 310116 released = 308908 still tracked + 1208 retired
+    """
+  with_tool(() => {
+    write_file("scene.json", with_site(departing_json, `"latitude_deg": -22, "lowest_deg": 1`))
+    expect run_command("scene.json {small_frames}") == CommandResult { stdout: expected + "\n" }
+    expect captions_of("sky", 1).bottom_left == "DUST 3.2°  GAS 41.9°  FROM SUN 24.4°"
+  })
+}

@@ -87,6 +87,12 @@ fn seen_brightness(speck: Speck, snapshot: Snapshot, glare: Degrees) -> F64 {
   // A grain at the glare angle from the sun, or nearer, gives a tail no light.
   claim if degrees_apart(snapshot.planet, speck.position, sun) <= glare { result == 0.0 }
 
+  // Nor does one that's on or below the horizon at the night's time.
+  claim if snapshot.viewing is some(viewing) and viewing.horizon.altitude(speck.position) <= 0.0 {
+    result == 0.0
+  }
+
   if degrees_apart(snapshot.planet, speck.position, sun) <= glare { return 0.0 }
+  if snapshot.viewing is some(viewing) and viewing.horizon.hides(speck.position) { return 0.0 }
   speck.light / (speck.position - snapshot.comet()).length_squared()
 }

@@ -4,6 +4,7 @@ import ./geometry { Vector, xyz }
 import ./nucleus { Dust }
 import ./orbit { Orbit }
 import ./samples { light_lantern, snapshot_on }
+import ./site { Site }
 
 // The comet is at (1, 0, 0), and its gas tail ends at (2, 0, 0).
 fn seen_from(planet: Vector, dust: List<Speck> = []) -> Sight {
@@ -208,4 +209,34 @@ test "dust at the very edge of the glare lends no light to the dust outside it" 
   edge = degrees_apart(planet, far[0].position, sun)
   expect Sight.of(snapshot, edge - 1e-9).dust_tail.is_near(26.565, 0.001)
   expect Sight.of(snapshot, edge).dust_tail == 0.0
+}
+
+test "from any site, the tails are as they would be without the dust that's below the horizon" (
+  site: Site,
+  clumps: List<Clump>,
+) {
+  planet = xyz(4.0, 1.0, 4.0)
+  gas = GasTail(xyz(2.5, 0.0, 0.0), 1.0)
+  viewing = site.viewing(planet, gas.head)
+  dust = clumps.flat_map(clump => clump.specks())
+  risen = dust.filter(speck => viewing.horizon.altitude(speck.position) > 0.0)
+  siteless = Snapshot { time: 0, planet, gas, dust: risen, daily_light: 1.0 }
+  expect Sight.of(Snapshot { ..siteless, dust, viewing }, 0.0)
+    == Sight { ..Sight.of(siteless, 0.0), viewing }
+}
+
+test "dust on the horizon lends a tail no light, but dust that's lower than lowest_deg does" {
+  // The head is overhead at midnight, and the puff is due north.
+  planet = xyz(0.5, 0.0, 0.0)
+  gas = GasTail(xyz(1.0, 0.0, 0.0), 1.0)
+  viewing = Site { latitude_deg: 0.0, tilt_deg: 0.0 }.viewing(planet, gas.head)
+  (height, length) = each((-1e-6, 0.0), (0.0, 0.0), (1e-6, 90.0))
+  dust = List.filled(8, Speck {
+    position: xyz(0.5 + height, 0.0, 1.0),
+    light: 99.0,
+    radius_microns: 1.0,
+  })
+
+  snapshot = Snapshot { time: 0, planet, gas, dust, daily_light: 10.0, viewing }
+  expect Sight.of(snapshot, 0.0).dust_tail.is_near(length, 0.001)
 }
