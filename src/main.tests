@@ -579,3 +579,22 @@ test "dust below the horizon is tracked, but isn't part of the tail in the list 
     expect captions_of("sky", 1).bottom_left == "DUST 3.2°  GAS 41.9°  FROM SUN 24.4°"
   })
 }
+
+test "a frame says that it's out of sight, unless it's lost in the glare" with scenarios {
+  // McNaught is in the glare on night 43, and at its best from the south on night 64.
+  (latitude, hours, verdict) = each(
+    (52, 43 * 24, "LOST IN THE GLARE"),
+    (52, 64 * 24, "OUT OF SIGHT"),
+    (52, 64 * 24 + 12, "OUT OF SIGHT"),
+    (-34, 63 * 24, "OUT OF SIGHT"),
+    (-34, 63 * 24 + 20, ""),
+    (-34, 64 * 24, "BEST NIGHTS: NO. 1"),
+  )
+
+  site = "\"latitude_deg\": {latitude}, \"dark_deg\": 18, \"lowest_deg\": 10.3"
+  with_tool(() => {
+    write_file("scene.json", with_site(mcnaught_json, site))
+    expect run_command("scene.json --hours {hours} {small_frames}").exit_code == 0
+    expect captions_of("sky", 1).top_right == verdict
+  })
+}

@@ -4,7 +4,7 @@ import ./camera { Camera, Screen }
 import ./canvas { Canvas, rgb, xy }
 import ./captions { caption, faint_ink, write_title }
 import ./geometry { Degrees, Vector, degrees_apart, sun }
-import ./ranking { is_in_glare }
+import ./ranking { is_in_glare, is_in_sight, is_out_of_sight }
 import ./scene { Scene }
 import ./simulation { Snapshot, dust_landmark }
 import ./stars { Star, invent_stars, paint_stars }
@@ -57,7 +57,11 @@ fn SkyView.verdict(self, time: Second, sight: Sight) -> Text {
   // A frame never recommends a comet that it shows within the glare angle.
   claim if sight.to_sun <= @glare { result == "lost in the glare" }
 
+  // Nor does it recommend one that's out of sight.
+  claim if sight.to_sun > @glare and not is_in_sight(sight) { result == "out of sight" }
+
   if is_in_glare(sight, @glare) { return "lost in the glare" }
+  if is_out_of_sight(sight) { return "out of sight" }
   place = @best.find_where(night => night.number * seconds_per_day == time) else return ""
   "best nights: no. {place + 1}"
 }

@@ -4,6 +4,7 @@ import ./geometry { xyz }
 import ./pictures { Picture }
 import ./ranking { best_nights }
 import ./samples { expect_tails, light_at, light_lantern, snapshot_on }
+import ./site { Site }
 import ./survey { Survey }
 
 const screen = Screen { width: 480, height: 270 }
@@ -174,4 +175,14 @@ fn lengths_caption(snapshot: Snapshot, glare: Degrees) -> Text {
   words = Picture.parse(canvas.ppm()).captions(1).bottom_left
   expect words.starts_with("DUST") and words.contains("FROM SUN")
   words
+}
+
+test "a site changes only the captions, and no horizon is drawn" {
+  view = SkyView { best: [], glare: 15.0, field: 120.0, stars: invent_stars(1) }
+  scene = Scene { ..light_lantern(), site: Site { latitude_deg: each(-50.0, 50.0) } }
+  plain = view.draw(light_lantern(), screen, snapshot_on(70))
+  sited = view.draw(scene, screen, snapshot_on(70, scene))
+  for y in 17..screen.height - 17 {
+    for x in 0..screen.width { expect sited.at(x, y) == plain.at(x, y) }
+  }
 }
