@@ -1,6 +1,8 @@
 // Where a point in space falls in a picture.
+import math { pi }
 import ./canvas { Point, Side, xy }
 import ./geometry { Vector, xyz }
+import ./horizon { Horizon }
 
 pub data Screen { width: Side, height: Side }
 
@@ -10,8 +12,8 @@ pub fn Screen.unit(self) -> F64 { @short_side() / 540.0 }
 fn Screen.short_side(self) -> F64 { F64(min(@width, @height)) }
 fn Screen.middle(self) -> Point { xy(F64(@width - 1), F64(@height - 1)) * 0.5 }
 
-// A map's scale is in pixels per AU. A fisheye's is in pixels per radian, at its center.
-type Lens = map | fisheye
+// A map's scale is in pixels per AU. The others' is in pixels per radian, at the center.
+type Lens = map | fisheye | dome(Horizon)
 
 pub type Camera {
   pub readonly screen: Screen,
@@ -42,10 +44,18 @@ pub fn Camera.sky(screen: Screen, eye: Vector, forward: Vector, field: F64) -> C
   Camera { screen, scale, lens: :fisheye, eye, forward, right }
 }
 
+// Looks straight up, with north at the top and east at the left. Distance from the center is
+// proportional to the angle from the zenith, and the horizon touches the picture's nearer edges.
+pub fn Camera.dome(screen: Screen, horizon: Horizon) -> Camera {
+  scale = screen.short_side() / pi
+  west = horizon.east() * -1.0
+  Camera { screen, scale, lens: :dome(horizon), eye: horizon.eye, forward: horizon.up, right: west }
+}
+
 // A grain stands for a puff of dust about this wide, so it grows no larger as it comes nearer.
 const nearest_au = 0.03
 
-// Returns none for a point that's at the eye, or straight behind it.
+// Returns none for a point that's at the eye, straight behind it, or hidden by a dome's horizon.
 pub fn Camera.project(self, point: Vector) -> Spot? {
   offset = point - @eye
   match @lens {
@@ -56,6 +66,16 @@ pub fn Camera.project(self, point: Vector) -> Spot? {
       if ahead < 1e-6 { return none }
       zoom = @scale * 2.0 / ahead
       Spot { at: @pixel(direction * zoom), pixels_per_au: zoom / max(offset.length(), nearest_au) }
+    }
+    :dome(horizon) => {
+      if horizon.hides(point) { return none }
+      direction = try offset.normalize()
+      sine = direction.cross(@forward).length()
+      stretch = if sine == 0.0 { 1.0 } else { sine.atan2(direction.dot(@forward)) / sine }
+
+      // Things are stretched only along the horizon, so their mean width grows by the square root.
+      pixels_per_au = @scale * stretch.sqrt() / max(offset.length(), nearest_au)
+      Spot { at: @pixel(direction * (@scale * stretch)), pixels_per_au }
     }
   }
 }
@@ -68,6 +88,11 @@ pub fn Camera.ray(self, pixel: Point) -> Vector {
       flat = (pixel - @screen.middle()) * (0.5 / @scale)
       sideways = (@right * flat.x + @forward.cross(@right) * flat.y) * 2.0
       (sideways + @forward * (1.0 - flat.length_squared())) * (1.0 / (1.0 + flat.length_squared()))
+    }
+    :dome(_) => {
+      flat = (pixel - @screen.middle()) * (1.0 / @scale)
+      sideways = (@right * flat.x + @forward.cross(@right) * flat.y).normalize_or_zero()
+      sideways * flat.length().sin() + @forward * flat.length().cos()
     }
   }
 }

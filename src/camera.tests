@@ -34,3 +34,30 @@ test "in the sky, what's twice as far away looks half as large" {
   distance: F64 = each(1.0, 2.0)
   expect camera.project(north + along_x * distance)?.pixels_per_au == camera.scale / distance
 }
+
+// East is along x, and a degree is one pixel.
+const dome = Camera.dome(
+  Screen { width: 180, height: 180 },
+  Horizon { eye: along_x, up: xyz(0.0, 0.0, 1.0), north: xyz(0.0, 1.0, 0.0) },
+)
+
+test "a dome has the zenith at its center, north at the top and east at the left" {
+  expect dome.shows(xyz(1.0, 0.0, 5.0), 89.5, 89.5)
+  expect dome.shows(xyz(1.0, 2.0, 2.0), 89.5, 44.5)
+
+  degrees: F64 = each(1.0, 30.0, 89.9)
+  expect dome.shows(xyz(1.0 + degrees.to_radians().tan(), 0.0, 1.0), 89.5 - degrees, 89.5)
+}
+
+test "a dome has no place for what's on or below the horizon" {
+  expect dome.project(each(along_x, xyz(2.0, 0.0, 0.0), xyz(1.0, 1.0, -0.001))) is none
+}
+
+test "on a dome, what lies along a pixel's ray is shown there if that's inside the circle" (
+  x: u8,
+  y: u8,
+) {
+  pixel = xy(F64(x), F64(y))
+  is_inside = (pixel - xy(89.5, 89.5)).length() < 90.0
+  expect dome.shows(along_x + dome.ray(pixel), pixel.x, pixel.y) == is_inside
+}
