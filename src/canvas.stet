@@ -37,6 +37,22 @@ pub fn Canvas.shade(edit self, left: Int, top: Int, width: Int, height: Int) {
   }
 }
 
+pub fn Canvas.brighten(edit self, factor: F64) {
+  for edit pixel in @pixels { pixel = pixel * factor }
+}
+
+// Blacks out every pixel whose center is outside the largest circle that fits.
+pub fn Canvas.keep_circle(edit self) {
+  for y in 0..@height {
+    for x in 0..@width {
+      (across, down) = (2 * x + 1 - @width, 2 * y + 1 - @height)  // In half pixels.
+      if across * across + down * down > min(@width, @height).pow(2) {
+        @pixels[y * @width + x] = black
+      }
+    }
+  }
+}
+
 // Adds `light_at(x, y)` to every pixel.
 pub fn Canvas.wash(edit self, light_at: fn(Int, Int) -> Light) {
   width = @width

@@ -4,6 +4,7 @@ import ./above_view
 import ./calendar { seconds_per_hour }
 import ./camera { Screen }
 import ./canvas { Canvas }
+import ./dome_view
 import ./scene { Scene }
 import ./simulation { Simulation }
 import ./sky_view { SkyView }
@@ -17,20 +18,26 @@ pub data Leftover { name: Text }
 pub fn check_folder(folder: Path, scene: Scene, hours: Hours) {
   entries = io.list(folder) catch io.Error { reason: :missing | :not_folder, .. } { return }
   for entry in entries {
-    if entry.stat.kind != :folder and is_leftover(entry.name, last_frame(scene, hours)) {
+    if entry.stat.kind != :folder and is_leftover(entry.name, scene, hours) {
       fail Leftover { name: entry.name }
     }
   }
 }
 
-fn is_leftover(name: Str, last: Int) -> Bool {
+fn is_leftover(name: Str, scene: Scene, hours: Hours) -> Bool {
   (view, some(rest)) = name.cut('-') else return false
   digits = rest.strip_suffix(".ppm") else return false
-  is_frame =
-    view is "above" | "sky" and digits.size >= 4 and digits.bytes.all(byte => byte.is_digit())
-  is_replaced = digits.to_int() is some(frame) and frame <= last and name == file_name(view, frame)
+  is_frame = view is "above" | "sky" | "dome"
+    and digits.size >= 4
+    and digits.bytes.all(byte => byte.is_digit())
+  is_replaced = (view != "dome" or has_dome(scene))
+    and digits.to_int() is some(frame)
+    and frame <= last_frame(scene, hours)
+    and name == file_name(view, frame)
   is_frame and not is_replaced
 }
+
+fn has_dome(scene: Scene) -> Bool { scene.site is not none }
 
 fn last_frame(scene: Scene, hours: Hours) -> Int { scene.nights * 24 / hours }
 
@@ -40,13 +47,18 @@ pub fn save_all(folder: Path, scene: Scene, sky: SkyView, screen: Screen, hours:
   // Frame N is named for the view that drew it, from the moment N times `hours` into the show.
   claim before save(_, view, frame, canvas) { was_drawn(canvas, view, frame * hours * 3600) }
 
-  // Both views are saved for every frame, up to the last that falls within the show.
+  // Each view is saved for every frame, up to the last that falls within the show.
   claim before save(_, view, frame, _) {
-    save.calls.size == 2 * frame + if view == "above" { 0 } else { 1 }
+    save.calls.size
+      == view_count(scene) * frame + if view == "above" { 0 } else if view == "sky" { 1 } else { 2 }
+  }
+
+  claim before save(_, view, _, _) {
+    if view == "dome" { scene.site is not none }
   }
 
   claim if succeeds {
-    save.calls.size == 2 * (scene.nights * 24 / hours + 1) and io.save never failed
+    save.calls.size == view_count(scene) * (scene.nights * 24 / hours + 1) and io.save never failed
   }
 
   io.make_folders(folder)
@@ -55,12 +67,23 @@ pub fn save_all(folder: Path, scene: Scene, sky: SkyView, screen: Screen, hours:
     snapshot = simulation.advance(frame * hours * seconds_per_hour)
     save(folder, "above", frame, above_view.draw(scene, screen, snapshot))
     save(folder, "sky", frame, sky.draw(scene, screen, snapshot))
+    if has_dome(scene) {
+      save(folder, "dome", frame, dome_view.draw(sky, screen, snapshot))
+    }
   }
+}
+
+spec fn view_count(scene: Scene) -> Int {
+  if scene.site is none { 2 } else { 3 }
 }
 
 spec fn was_drawn(canvas: Canvas, view: Str, time: Int) -> Bool {
   if view == "above" {
     last above_view.draw(_, _, shown) returned drawn
+      and identical(canvas, drawn)
+      and shown.time == time
+  } else if view == "dome" {
+    last dome_view.draw(_, _, shown) returned drawn
       and identical(canvas, drawn)
       and shown.time == time
   } else {

@@ -6,6 +6,7 @@ import ./pictures { Picture }
 import ./samples { light_lantern, snapshot_on }
 import ./scene { NightNumber }
 import ./simulation { Snapshot }
+import ./site { Site }
 import ./survey { Night, Sight }
 
 type SmallSide = Int where 1 <= it <= 24
@@ -18,6 +19,7 @@ test "any two orbits can be drawn, with a real amount of light in every pixel" (
   gas_tail_au: gas.Length,
   glare: Degrees,
   size: (SmallSide, SmallSide),
+  site: Site?,
 ) {
   scene = Scene {
     nights: 1,
@@ -26,6 +28,7 @@ test "any two orbits can be drawn, with a real amount of light in every pixel" (
     dust: Dust { ..dust, grains_per_day: 1 },
     outbursts: [Outburst { day: 0.0, grains: 20 }],
     gas_tail_au,
+    site,
   }
 
   // The cameras aim by the whole lifetime, but shedding for all of it could take billions of
@@ -36,9 +39,14 @@ test "any two orbits can be drawn, with a real amount of light in every pixel" (
   snapshot = simulation.advance(seconds_per_hour)
   sky = SkyView([Night { number: 1, sight: Sight.of(snapshot, glare) }], [], glare, 1)
   screen = Screen { width: size.0, height: size.1 }
-  for canvas in [above_view.draw(scene, screen, snapshot), sky.draw(scene, screen, snapshot)] {
-    for y in 0..screen.height {
-      for x in 0..screen.width {
+  var views: List<Canvas> = [
+    above_view.draw(scene, screen, snapshot),
+    sky.draw(scene, screen, snapshot),
+  ]
+  if site is not none { views.push(dome_view.draw(sky, screen, snapshot)) }
+  for canvas in views {
+    for y in 0..canvas.height {
+      for x in 0..canvas.width {
         light = canvas.at(x, y)
         expect light.is_finite() and light.x >= 0.0 and light.y >= 0.0 and light.z >= 0.0
       }

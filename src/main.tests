@@ -370,19 +370,18 @@ type FewNights = Int where 1 <= it <= 3
 type SomeHours = Int where 12 <= it <= 80
 type FrameNumber = Int where 0 <= it <= 7
 type Digits = Int where 4 <= it <= 5
+type View = above | sky | dome
 
 test "a run either leaves a folder with only its own frames, or is refused and does nothing" (
   nights: FewNights,
   hours: SomeHours,
-  frames: List<(Bool, FrameNumber, Digits)>,
+  frames: List<(View, FrameNumber, Digits)>,
+  has_site: Bool,
 ) with scenarios {
-  earlier = frames.map(((is_sky, number, digits)) => {
-    view = if is_sky { "sky" } else { "above" }
-    "{view}-{number.zero_pad(digits)}.ppm"
-  })
-
+  earlier = frames.map(((view, number, digits)) => "{view.name}-{number.zero_pad(digits)}.ppm")
+  scene = if has_site { with_site(circling_json, `"latitude_deg": 0`) } else { circling_json }
   with_tool(() => {
-    write_file("scene.json", circling_json.replace(`"nights": 2`, "\"nights\": {nights}"))
+    write_file("scene.json", scene.replace(`"nights": 2`, "\"nights\": {nights}"))
     command = "scene.json --hours {hours} --width 4 --height 4"
     fresh = run_command("{command} --out fresh")
     expect fresh.exit_code == 0
@@ -596,5 +595,49 @@ test "a frame says that it's out of sight, unless it's lost in the glare" with s
     write_file("scene.json", with_site(mcnaught_json, site))
     expect run_command("scene.json --hours {hours} {small_frames}").exit_code == 0
     expect captions_of("sky", 1).top_right == verdict
+  })
+}
+
+const hale_bopp_json = real_comet_json(
+  180,
+  `
+    "perihelion_au": 0.914, "eccentricity": 0.995, "inclination_deg": 89.43,
+    "ascending_node_deg": 282.47, "perihelion_argument_deg": 130.59, "perihelion_day": 90.1
+    `,
+  2.0,
+)
+
+test "with a site, each frame gets a square dome, which replaces an older one" with scenarios {
+  expected = """
+    Rank  Night  Dust tail  Gas tail  From sun   Time  Altitude  Azimuth  Minutes
+       1     83      0.00°     7.76°    44.32°  19:17    23.15°     313°      316
+       2     82      0.00°     7.76°    44.53°  19:15    22.55°     313°      319
+       3     84      0.00°     7.75°    44.09°  19:18    23.85°     312°      313
+
+    Nights lost within 15° of the sun: 0 of 180
+    Other nights out of sight: 48 of 180
+    Grains: 13166 released = 0 still tracked + 13166 retired
+    """
+  with_tool(() => {
+    write_file("scene.json", with_site(hale_bopp_json, `"latitude_deg": 45`))
+    write_file("frames/dome-0002.ppm", "old")
+    expect run_command("scene.json --top 3 --hours 2160 {tiny_frames}")
+      == CommandResult { stdout: expected + "\n" }
+    for frame in 0..=2 {
+      expect read_file_bytes("frames/dome-000{frame}.ppm") is some(file)
+        and file.strip_prefix("P6\n36 36\n255\n")?.size == 36 * 36 * 3
+    }
+
+    expect read_file_bytes("frames/dome-0003.ppm") is none
+  })
+}
+
+test "a run with no site saves no dome, and is refused a folder that has one" with scenarios {
+  with_tool(() => {
+    write_file("scene.json", circling_json.replace(`"lifetime_days": 10`, `"lifetime_days": 0`))
+    expect run_command("scene.json {tiny_frames}").exit_code == 0
+    expect read_file_bytes("frames/dome-0001.ppm") is none
+    write_file("frames/dome-0001.ppm", "old")
+    expect run_command("scene.json {tiny_frames}") == refusal_of("dome-0001.ppm")
   })
 }

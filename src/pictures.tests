@@ -1,5 +1,5 @@
 // Reads a saved frame back, as a viewer would. It shares only the font's sheet with the program.
-import ./canvas { Point }
+import ./canvas { Point, xy }
 
 pub data Picture { width: Int, height: Int, bytes: List<u8> }
 
@@ -12,6 +12,20 @@ pub fn Picture.parse(ppm: [u8]) -> Picture {
   bytes = ppm.strip_prefix("P6\n{width} {height}\n255\n") else panic("a PPM file has a header")
   expect bytes.size == 3 * width * height
   Picture { width, height, bytes }
+}
+
+// Returns the red, green and blue of the nearest pixel.
+pub fn Picture.color(self, point: Point) -> [u8] {
+  x = point.x.round().to_int(0, @width - 1) else panic("it's in the picture")
+  y = point.y.round().to_int(0, @height - 1) else panic("it's in the picture")
+  @bytes[3 * (y * @width + x)..][..3]
+}
+
+// Returns where a dome frame should show this altitude and azimuth.
+pub fn Picture.dome_place(self, altitude: F64, azimuth: F64) -> Point {
+  radius = F64(@width) / 2.0
+  toward = xy(-azimuth.to_radians().sin(), -azimuth.to_radians().cos())
+  xy(radius - 0.5, radius - 0.5) + toward * (radius * (90.0 - altitude) / 90.0)
 }
 
 // Every ink has more blue in it than a caption's shade or the sun's halo does.

@@ -11,11 +11,13 @@ import ./stars { Star, invent_stars, paint_stars }
 import ./survey { Night, Sight }
 import ./tails { paint_comet }
 
+pub const night_sky = rgb(0.0004, 0.0007, 0.004)
+
 pub type SkyView {
   pub readonly best: List<Night>,
   pub readonly glare: Degrees,
   field: Degrees,
-  stars: List<Star>,
+  pub readonly stars: List<Star>,
 }
 
 // The field of view suits the best night, and is the same in every frame so that the tails are seen
@@ -87,7 +89,7 @@ fn SkyView.paint_sunlight(self, edit canvas: Canvas, camera: Camera, eye: Vector
     disk = max(1.0 - from_sun / (11.0 * unit_degrees), 0.0).powi(3)
     twilight = if from_sun < @glare { 1.0 - from_sun / @glare } else { 0.0 }
     ring = max(1.0 - (from_sun - @glare).abs() / unit_degrees, 0.0)
-    rgb(0.0004, 0.0007, 0.004)
+    night_sky
       + rgb(90.0, 60.0, 20.0) * disk
       + rgb(0.7, 0.25, 0.03) * twilight.powi(4)
       + rgb(0.01, 0.012, 0.03) * twilight
