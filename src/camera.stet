@@ -55,7 +55,7 @@ pub fn Camera.dome(screen: Screen, horizon: Horizon) -> Camera {
 // A grain stands for a puff of dust about this wide, so it grows no larger as it comes nearer.
 const nearest_au = 0.03
 
-// Returns none for a point that's at the eye, straight behind it, or hidden by a dome's horizon.
+// Returns none for a point that's at the eye, straight behind it, or below a dome's horizon.
 pub fn Camera.project(self, point: Vector) -> Spot? {
   offset = point - @eye
   match @lens {
@@ -68,7 +68,7 @@ pub fn Camera.project(self, point: Vector) -> Spot? {
       Spot { at: @pixel(direction * zoom), pixels_per_au: zoom / max(offset.length(), nearest_au) }
     }
     :dome(horizon) => {
-      if horizon.hides(point) { return none }
+      if horizon.altitude(point) < 0.0 { return none }
       direction = try offset.normalize()
       sine = direction.cross(@forward).length()
       stretch = if sine == 0.0 { 1.0 } else { sine.atan2(direction.dot(@forward)) / sine }

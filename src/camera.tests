@@ -49,8 +49,9 @@ test "a dome has the zenith at its center, north at the top and east at the left
   expect dome.shows(xyz(1.0 + degrees.to_radians().tan(), 0.0, 1.0), 89.5 - degrees, 89.5)
 }
 
-test "a dome has no place for what's on or below the horizon" {
-  expect dome.project(each(along_x, xyz(2.0, 0.0, 0.0), xyz(1.0, 1.0, -0.001))) is none
+test "a dome has a place for what's on the horizon, and none for what's below" {
+  expect dome.shows(xyz(2.0, 0.0, 0.0), -0.5, 89.5)
+  expect dome.project(each(along_x, xyz(1.0, 1.0, -0.001))) is none
 }
 
 test "on a dome, what lies along a pixel's ray is shown there if that's inside the circle" (

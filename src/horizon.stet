@@ -23,7 +23,7 @@ pub fn Horizon.altitude(self, point: Vector) -> Altitude {
   (degrees * steps_per_degree).round() / steps_per_degree
 }
 
-pub fn Horizon.hides(self, point: Vector) -> Bool { @altitude(point) <= 0.0 }
+pub fn Horizon.is_risen(self, point: Vector) -> Bool { @altitude(point) > 0.0 }
 
 pub fn Horizon.azimuth(self, point: Vector) -> Azimuth {
   if @altitude(point) == 90.0 { return 0 }

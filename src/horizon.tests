@@ -24,5 +24,5 @@ test "a rounding error doesn't move a point off the horizon or the zenith" {
   error: F64 = each(-1e-15, 0.0, 1e-15)
   expect place(1.0, 0.0, error) == "0.00 at 90"
   expect place(error, error, 1.0) == "90.00 at 0"
-  expect level.hides(xyz(4.0, 0.0, error)) and not level.hides(xyz(4.0, 0.0, 1e-9))
+  expect level.is_risen(xyz(4.0, 0.0, 1e-9)) and not level.is_risen(xyz(4.0, 0.0, error))
 }

@@ -93,6 +93,9 @@ fn seen_brightness(speck: Speck, snapshot: Snapshot, glare: Degrees) -> F64 {
   }
 
   if degrees_apart(snapshot.planet, speck.position, sun) <= glare { return 0.0 }
-  if snapshot.viewing is some(viewing) and viewing.horizon.hides(speck.position) { return 0.0 }
+  if snapshot.viewing is some(viewing) and not viewing.horizon.is_risen(speck.position) {
+    return 0.0
+  }
+
   speck.light / (speck.position - snapshot.comet()).length_squared()
 }
