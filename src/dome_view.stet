@@ -1,16 +1,20 @@
 // The whole sky over the site at the night's time, for projecting on a dome.
+import ./calendar { clock_time }
 import ./camera { Camera, Screen }
 import ./canvas { Canvas }
+import ./captions { dome_caption, verdict_ink, write_dome_title }
+import ./scene { Scene }
 import ./simulation { Snapshot }
-import ./sky_view { SkyView, night_sky }
+import ./sky_view { SkyView, night_sky, tail_lengths }
 import ./stars { paint_stars }
+import ./survey { Sight }
 import ./tails { paint_comet }
 
 // With the whole sky in view, a short tail needs more light than usual to stand out from the stars.
 const comet_exposure = 3.0
 
 // The picture is the largest square that fits the screen.
-pub fn draw(sky: SkyView, screen: Screen, snapshot: Snapshot) -> Canvas {
+pub fn draw(sky: SkyView, scene: Scene, screen: Screen, snapshot: Snapshot) -> Canvas {
   viewing = snapshot.viewing else panic("only a scene with a site has a dome")
   side = min(screen.width, screen.height)
   camera = Camera.dome(Screen { width: side, height: side }, viewing.horizon)
@@ -20,5 +24,12 @@ pub fn draw(sky: SkyView, screen: Screen, snapshot: Snapshot) -> Canvas {
   canvas.wash((_, _) => night_sky)
   paint_stars(edit canvas, camera, snapshot.planet, sky.stars)
   canvas.keep_circle()
+
+  sight = Sight.of(snapshot, sky.glare)
+  verdict = sky.verdict(snapshot.time, sight)
+  write_dome_title(edit canvas, scene.name, snapshot.time, verdict)
+  dome_caption(edit canvas, :top_right, verdict, verdict_ink)
+  dome_caption(edit canvas, :bottom_left, tail_lengths(sight))
+  dome_caption(edit canvas, :bottom_right, clock_time(viewing.time))
   canvas
 }

@@ -1,4 +1,5 @@
 import ./canvas { black, xy }
+import ./captions { plain_ink }
 import ./cloud { Speck }
 import ./gas { GasTail }
 import ./geometry { Vector, xyz }
@@ -14,8 +15,8 @@ fn sky_for(snapshot: Snapshot, seed: Int = 1) -> SkyView {
   SkyView([Night { number: 1, sight: Sight.of(snapshot, 0.0) }], [], 0.0, seed)
 }
 
-fn dome_of(snapshot: Snapshot, size: Screen = screen) -> Picture {
-  Picture.parse(draw(sky_for(snapshot), size, snapshot).ppm())
+fn dome_of(snapshot: Snapshot) -> Picture {
+  Picture.parse(draw(sky_for(snapshot), light_lantern(), screen, snapshot).ppm())
 }
 
 // It's midnight on the equator. The zenith is along x, east is along y and north is along z.
@@ -50,16 +51,17 @@ test "a tail rises from a hidden head, and nothing shows of what's just below th
   }
 }
 
-test "the sky fills the circle that touches the edges, and no light spills outside it" {
+test "the sky fills the circle that touches the edges, and only captions are outside it" {
   size = each(screen, Screen { width: 541, height: 600 })
   side = min(size.width, size.height)
   snapshot = snapshot_on(62, Scene { ..light_lantern(), site: Site { latitude_deg: 30.0 } })
-  canvas = draw(sky_for(snapshot), size, snapshot)
+  canvas = draw(sky_for(snapshot), light_lantern(), size, snapshot)
   expect canvas.width == canvas.height == side
   for y in 0..side {
     for x in 0..side {
       from_center = xy(F64(x) + 0.5, F64(y) + 0.5) - xy(F64(side), F64(side)) * 0.5
-      expect (canvas.at(x, y) == black) == (from_center.length() > F64(side) / 2.0)
+      expect [black, plain_ink, verdict_ink].has(canvas.at(x, y))
+        == (from_center.length() > F64(side) / 2.0)
     }
   }
 }
@@ -75,9 +77,44 @@ test "the dome has the sky frame's stars" {
     snapshot.planet,
     sky.stars,
   )
-  canvas = draw(sky, screen, snapshot)
+  canvas = draw(sky, light_lantern(), screen, snapshot)
   expect List.filled_by(540, x => stars.at(x, 200).y).sum() > 1.0
   for x in 20..520 {
     expect (canvas.at(x, 200) - night_sky - stars.at(x, 200)).length() < 1e-9
   }
+}
+
+test "from 540 pixels up, the longest captions leave the circle untouched" {
+  // The letters are largest, for the size of the circle, at multiples of 540.
+  side = each(540, 541, 880, 1079, 1080, 1620)
+  var plain = Canvas(side, side)
+  plain.wash((_, _) => night_sky)
+  plain.keep_circle()
+
+  var canvas = copy plain
+  write_dome_title(edit canvas, "W".repeat(99), 100_000 * 86_400 - 3600, "")
+  dome_caption(edit canvas, :top_right, "best nights: no. 100000")
+  dome_caption(edit canvas, :bottom_left, tail_lengths(Sight {
+    to_sun: 0.0,
+    dust_tail: 180.0,
+    gas_tail: 180.0,
+  }))
+
+  canvas.keep_circle()
+  expect canvas == plain
+}
+
+test "a long title takes a second line before its name is cut short" {
+  (name, first, second) = each(
+    ("Comet Ikeya-Zhang", "COMET IKEYA-ZHANG, NIGHT 12", ""),
+    ("Comet Swift-Tuttle", "COMET SWIFT-TUTTLE,", "NIGHT 12"),
+    ("The Great January Comet of 1910", "THE GREAT JANUARY COMET...,", "NIGHT 12"),
+  )
+
+  dot = each(1, 2)
+  snapshot = Snapshot { ..at_midnight(underfoot), time: 12 * 86_400 }
+  size = Screen { width: 540 * dot, height: 2000 }
+  dome =
+    Picture.parse(draw(sky_for(snapshot), Scene { ..light_lantern(), name }, size, snapshot).ppm())
+  expect dome.captions(dot).top_left == first and dome.second_title_line(dot) == second
 }

@@ -68,7 +68,7 @@ pub fn save_all(folder: Path, scene: Scene, sky: SkyView, screen: Screen, hours:
     save(folder, "above", frame, above_view.draw(scene, screen, snapshot))
     save(folder, "sky", frame, sky.draw(scene, screen, snapshot))
     if has_dome(scene) {
-      save(folder, "dome", frame, dome_view.draw(sky, screen, snapshot))
+      save(folder, "dome", frame, dome_view.draw(sky, scene, screen, snapshot))
     }
   }
 }
@@ -83,7 +83,7 @@ spec fn was_drawn(canvas: Canvas, view: Str, time: Int) -> Bool {
       and identical(canvas, drawn)
       and shown.time == time
   } else if view == "dome" {
-    last dome_view.draw(_, _, shown) returned drawn
+    last dome_view.draw(_, _, _, shown) returned drawn
       and identical(canvas, drawn)
       and shown.time == time
   } else {

@@ -43,7 +43,7 @@ test "any two orbits can be drawn, with a real amount of light in every pixel" (
     above_view.draw(scene, screen, snapshot),
     sky.draw(scene, screen, snapshot),
   ]
-  if site is not none { views.push(dome_view.draw(sky, screen, snapshot)) }
+  if site is not none { views.push(dome_view.draw(sky, scene, screen, snapshot)) }
   for canvas in views {
     for y in 0..canvas.height {
       for x in 0..canvas.width {

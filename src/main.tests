@@ -579,6 +579,8 @@ test "dust below the horizon is tracked, but isn't part of the tail in the list 
   })
 }
 
+const square_frames = "-o show --width 540 --height 540"
+
 test "a frame says that it's out of sight, unless it's lost in the glare" with scenarios {
   // McNaught is in the glare on night 43, and at its best from the south on night 64.
   (latitude, hours, verdict) = each(
@@ -593,8 +595,8 @@ test "a frame says that it's out of sight, unless it's lost in the glare" with s
   site = "\"latitude_deg\": {latitude}, \"dark_deg\": 18, \"lowest_deg\": 10.3"
   with_tool(() => {
     write_file("scene.json", with_site(mcnaught_json, site))
-    expect run_command("scene.json --hours {hours} {small_frames}").exit_code == 0
-    expect captions_of("sky", 1).top_right == verdict
+    expect run_command("scene.json --hours {hours} {square_frames}").exit_code == 0
+    for view in ["sky", "dome"] { expect captions_of(view, 1).top_right == verdict }
   })
 }
 
@@ -639,5 +641,55 @@ test "a run with no site saves no dome, and is refused a folder that has one" wi
     expect read_file_bytes("frames/dome-0001.ppm") is none
     write_file("frames/dome-0001.ppm", "old")
     expect run_command("scene.json {tiny_frames}") == refusal_of("dome-0001.ppm")
+  })
+}
+
+test "a night's dome agrees with its row of the list" with scenarios {
+  (scene, site) = each(
+    (light_lantern_json(), `"latitude_deg": 35`),
+    (neowise_json, `"latitude_deg": 52`),
+    (mcnaught_json, `"latitude_deg": -34`),
+    (hyakutake_json, `"latitude_deg": 20, "tilt_deg": 98`),
+  )
+
+  rank = each(1, 9)
+  with_tool(() => {
+    write_file("scene.json", with_site(scene, site))
+    row = run_command("scene.json").stdout.lines()[rank]
+    [_, night, _, _, _, time, ..] = row.words().list() else panic("a row has a time")
+    [dust, gas, _, altitude, azimuth] = angles_in(row) else panic("a row has five angles")
+    hours = 24 * (night.to_int() else panic("a night has a number"))
+    expect run_command("scene.json --hours {hours} {square_frames}").exit_code == 0
+
+    (sky, dome) = (captions_of("sky", 1), captions_of("dome", 1))
+    expect dome.top_left == sky.top_left and dome.top_left.ends_with(", NIGHT {night}")
+    expect dome.top_right == "BEST NIGHTS: NO. {rank}" and dome.bottom_right == time
+    expect sky.bottom_left.starts_with(dome.bottom_left)
+    lengths = angles_in(dome.bottom_left)
+    expect lengths[0].is_near(dust, 0.0501) and lengths[1].is_near(gas, 0.0501)
+
+    picture = Picture.parse(read_file_bytes("show/dome-0001.ppm") else panic("a frame is missing"))
+    expect picture.color(picture.dome_place(altitude, azimuth)).all(level => level > 235)
+  })
+}
+
+test "frame 0000 and a frame between nights have the time of a night that fell then"
+    with scenarios {
+  // Hyakutake races past the planet, so its time changes from one frame to the next.
+  passing = with_site(hyakutake_json.replace("120", "1"), `"latitude_deg": 40`)
+  with_tool(() => {
+    write_file("scene.json", passing.replace("90.4", "38.5").replace("-28.5", "-80.5"))
+    expect run_command("scene.json --hours 12 {square_frames}").exit_code == 0
+    times = List.filled_by(3, frame => captions_of("dome", frame).bottom_right)
+    expect Set.of(times).size == 3
+
+    for frame, time in times {
+      earlier = 1.0 - F64(frame) / 2.0
+      write_file(
+        "earlier.json",
+        passing.replace("90.4", "{38.5 + earlier}").replace("-28.5", "{earlier - 80.5}"),
+      )
+      expect run_command("earlier.json").stdout.lines()[1].words().get(5) == time
+    }
   })
 }

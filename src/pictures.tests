@@ -43,6 +43,10 @@ pub fn Picture.captions(self, dot: Int) -> Captions {
   }
 }
 
+pub fn Picture.second_title_line(self, dot: Int) -> Text {
+  @letters(8 * dot, 18 * dot, dot, 1).join("").trim()
+}
+
 pub fn Picture.label_below(self, point: Point, letter_count: Int) -> Text {
   x = point.x.round().to_int() else panic("it's in the picture")
   y = point.y.round().to_int() else panic("it's in the picture")

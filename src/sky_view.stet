@@ -2,7 +2,7 @@
 import ./calendar { Second, seconds_per_day }
 import ./camera { Camera, Screen }
 import ./canvas { Canvas, rgb, xy }
-import ./captions { caption, faint_ink, write_title }
+import ./captions { caption, faint_ink, verdict_ink, write_title }
 import ./geometry { Degrees, Vector, degrees_apart, sun }
 import ./ranking { is_in_glare, is_in_sight, is_out_of_sight }
 import ./scene { Scene }
@@ -46,16 +46,19 @@ pub fn SkyView.draw(self, scene: Scene, screen: Screen, snapshot: Snapshot) -> C
   paint_comet(edit canvas, camera, snapshot)
 
   sight = Sight.of(snapshot, @glare)
-  tails = "dust {sight.dust_tail.to_fixed(1)}°  gas {sight.gas_tail.to_fixed(1)}°"
   verdict = @verdict(snapshot.time, sight)
   write_title(edit canvas, scene.name, snapshot.time, verdict)
-  caption(edit canvas, :top_right, verdict, rgb(4.0, 1.2, 0.1))
-  caption(edit canvas, :bottom_left, "{tails}  from sun {sight.to_sun.to_fixed(1)}°")
+  caption(edit canvas, :top_right, verdict, verdict_ink)
+  caption(edit canvas, :bottom_left, "{tail_lengths(sight)}  from sun {sight.to_sun.to_fixed(1)}°")
   caption(edit canvas, :bottom_right, "field {@field}°", faint_ink)
   canvas
 }
 
-fn SkyView.verdict(self, time: Second, sight: Sight) -> Text {
+pub fn tail_lengths(sight: Sight) -> Text {
+  "dust {sight.dust_tail.to_fixed(1)}°  gas {sight.gas_tail.to_fixed(1)}°"
+}
+
+pub fn SkyView.verdict(self, time: Second, sight: Sight) -> Text {
   // A frame never recommends a comet that it shows within the glare angle.
   claim if sight.to_sun <= @glare { result == "lost in the glare" }
 
