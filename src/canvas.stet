@@ -1,4 +1,4 @@
-// A picture that gathers light, as film does. Everything that's drawn adds to what's there, and
+// A picture that gathers light, as film does. Most drawing adds to what's there, and
 // whatever falls outside the picture is lost.
 import vectors
 
@@ -27,6 +27,10 @@ pub fn Canvas.add(edit self, x: Int, y: Int, light: Light) {
   if 0 <= x < @width and 0 <= y < @height { @pixels[y * @width + x] += light }
 }
 
+pub fn Canvas.set(edit self, x: Int, y: Int, light: Light) {
+  if 0 <= x < @width and 0 <= y < @height { @pixels[y * @width + x] = light }
+}
+
 // Darkens whatever is bright in a rectangle, so that words can be read over it.
 pub fn Canvas.shade(edit self, left: Int, top: Int, width: Int, height: Int) {
   for y in max(top, 0)..min(top + height, @height) {
@@ -46,9 +50,7 @@ pub fn Canvas.keep_circle(edit self) {
   for y in 0..@height {
     for x in 0..@width {
       (across, down) = (2 * x + 1 - @width, 2 * y + 1 - @height)  // In half pixels.
-      if across * across + down * down > min(@width, @height).pow(2) {
-        @pixels[y * @width + x] = black
-      }
+      if across * across + down * down > min(@width, @height).pow(2) { @set(x, y, black) }
     }
   }
 }

@@ -93,6 +93,19 @@ pub fn dome_caption(edit canvas: Canvas, corner: Corner, text: Str, ink: Light =
   write_in_corner(edit canvas, corner, text, ink, dome_dot_size(canvas))
 }
 
+const compass_ink = rgb(3.0, 0.15, 0.1)
+
+// The marks are just inside the horizon. They have no shade, which could hide a low comet.
+pub fn mark_compass(edit canvas: Canvas) {
+  dot = max(canvas.width / 270, 1)
+  right = canvas.width - font.text_width("N", dot)
+  bottom = canvas.height - font.glyph_height * dot
+  font.stamp(edit canvas, "N", right / 2, dot, dot, compass_ink)
+  font.stamp(edit canvas, "E", dot, bottom / 2, dot, compass_ink)
+  font.stamp(edit canvas, "S", right / 2, bottom - dot, dot, compass_ink)
+  font.stamp(edit canvas, "W", right - dot, bottom / 2, dot, compass_ink)
+}
+
 // A title that's too long for the corner has its night on a second line.
 pub fn write_dome_title(edit canvas: Canvas, name: Str, time: Second, top_right: Str) {
   dot = dome_dot_size(canvas)

@@ -2,7 +2,7 @@
 import ./calendar { clock_time }
 import ./camera { Camera, Screen }
 import ./canvas { Canvas }
-import ./captions { dome_caption, verdict_ink, write_dome_title }
+import ./captions { dome_caption, mark_compass, verdict_ink, write_dome_title }
 import ./scene { Scene }
 import ./simulation { Snapshot }
 import ./sky_view { SkyView, night_sky, tail_lengths }
@@ -23,6 +23,7 @@ pub fn draw(sky: SkyView, scene: Scene, screen: Screen, snapshot: Snapshot) -> C
   canvas.brighten(comet_exposure)
   canvas.wash((_, _) => night_sky)
   paint_stars(edit canvas, camera, snapshot.planet, sky.stars)
+  mark_compass(edit canvas)
   canvas.keep_circle()
 
   sight = Sight.of(snapshot, sky.glare)

@@ -118,3 +118,10 @@ test "a long title takes a second line before its name is cut short" {
     Picture.parse(draw(sky_for(snapshot), Scene { ..light_lantern(), name }, size, snapshot).ppm())
   expect dome.captions(dot).top_left == first and dome.second_title_line(dot) == second
 }
+
+test "N is at the top and E at the left, and they can be read over a white tail" {
+  dust = Speck { position: xyz(1.05, 0.0, 1.0), light: 1e4, radius_microns: 10.0 }
+  dome = dome_of(at_midnight(underfoot, [dust]))
+  expect dome.color(dome.dome_place(3.0, 1.5)).all(level => level > 240)
+  expect dome.compass() == ["N", "E", "S", "W"]
+}

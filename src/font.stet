@@ -31,15 +31,22 @@ pub fn text_width(text: Str, scale: Int) -> Int { (text.char_count() * advance -
 pub fn characters_in(width: Int, scale: Int) -> Int { (width / scale + 1) / advance }
 
 pub fn write(edit canvas: Canvas, text: Str, left: Int, top: Int, scale: Int, light: Light) {
+  for_each_pixel(text, scale, (x, y) => canvas.add(left + x, top + y, light))
+}
+
+// These letters replace what's under them, so they can be read over a white tail.
+pub fn stamp(edit canvas: Canvas, text: Str, left: Int, top: Int, scale: Int, light: Light) {
+  for_each_pixel(text, scale, (x, y) => canvas.set(left + x, top + y, light))
+}
+
+fn for_each_pixel(text: Str, scale: Int, ink: fn(Int, Int)) {
   require scale >= 1
 
   for index, character in text.upper_ascii().char_list() {
     glyph = glyphs.get(character) else glyphs.get('?') else panic("the sheet has a question mark")
     for y in 0..glyph.size * scale {
       for x in 0..glyph_width * scale {
-        if glyph[y / scale][x / scale] == '#' {
-          canvas.add(left + index * advance * scale + x, top + y, light)
-        }
+        if glyph[y / scale][x / scale] == '#' { ink(index * advance * scale + x, y) }
       }
     }
   }

@@ -47,6 +47,14 @@ pub fn Picture.second_title_line(self, dot: Int) -> Text {
   @letters(8 * dot, 18 * dot, dot, 1).join("").trim()
 }
 
+// Reads the red letters at the top, left, bottom and right of a dome that's 540 pixels wide.
+pub fn Picture.compass(self) -> List<Text> {
+  [xy(265.0, 2.0), xy(2.0, 263.0), xy(265.0, 524.0), xy(528.0, 263.0)].map(corner => {
+    shape = shape_of((x, y) => @color(corner + xy(F64(x), F64(y)) * 2.0) is [201..=255, 0..=120, _])
+    "{alphabet.get(shape) else "unreadable"}"
+  })
+}
+
 pub fn Picture.label_below(self, point: Point, letter_count: Int) -> Text {
   x = point.x.round().to_int() else panic("it's in the picture")
   y = point.y.round().to_int() else panic("it's in the picture")
