@@ -29,11 +29,43 @@ orbits, and `sky-0071.ppm` is the view from the planet, with a ring at the glare
 
 A run replaces the files that have its frames' names, and never deletes one. It refuses a folder
 that holds any other frame, since a player would go on into that. A frame is a file directly in the
-folder that's named `above-` or `sky-`, four or more digits, and `.ppm`.
+folder that's named `above-`, `sky-` or `dome-`, four or more digits, and `.ppm`. So a scene with no
+site is refused a folder with dome frames.
 
 It exits with 1 if a file can't be read or saved or the folder is refused, and with 2 for a wrong
 option or scene. If the list can't be printed it exits with 101, or at once with 141 if the pipe was
 closed.
+
+## From your town, and on the dome
+Give the scene a `site`, as [examples/neowise.json](examples/neowise.json) does for 52° north.
+
+    tmp/main examples/neowise.json --top 3 --out tmp/neowise
+
+prints
+
+    Rank  Night  Dust tail  Gas tail  From sun   Time  Altitude  Azimuth  Minutes
+       1     91     53.54°    20.02°    51.42°  21:26    25.53°     287°      157
+       2     90     53.53°    21.25°    49.97°  21:28    25.75°     290°      165
+       3     89     53.20°    22.51°    48.40°  21:31    25.73°     293°      173
+
+    Nights lost within 15° of the sun: 19 of 110
+    Other nights out of sight: 48 of 110
+    Grains: 687525 released = 530302 still tracked + 157223 retired
+
+A night is one instant, seen from the planet's center with no refraction. Only the sky turns,
+through the 1,440 minutes from 12:00, when the sun is highest, to 11:59.
+- `Time` is the dark minute when the head is highest, the first on a tie, or 00:00 if none is dark.
+- `Altitude` and `Azimuth` say where the head is then. North is 0 and east is 90.
+- `Minutes` counts those that are dark with the head high enough, evening and morning together. A
+  night with none is out of sight. It isn't listed, and its sky and dome frames say so, unless it's
+  lost in the glare.
+
+Each frame also gets a dome, such as `dome-0091.ppm`, a square whose side is the smaller of
+`--width` and `--height`. It shows the whole sky at the night's time, with the zenith at the center,
+north at the top and east at the left. Distance from the center is proportional to the angle from
+the zenith. Nothing below the horizon is drawn, but a tail that rises from a hidden head is. From
+540 pixels up, the captions stay clear of the circle. Frame 0000, and a frame between nights, work
+out their own time.
 
 ## Where a dust tail ends
 Dust thins out and has no tip, so its tail ends where all the dust beyond is too faint to see. That
@@ -41,10 +73,10 @@ is fainter than one day's fresh dust (`grains_per_day` grains, lit as at 1 AU fr
 at 0.5 AU from the head. A grain fades with age, and counts a quarter as much at twice the distance
 from the sun or from the head. No grain supplies more than an eighth of that light, so fewer than
 eight make no tail. A grain that's seen at the `--glare` angle from the sun, or nearer, supplies
-none.
+none. Nor does one that's on or below a site's horizon at the night's time.
 
-The frames show fainter dust beyond that end, and the dust in the glare, so a tail can look longer
-than the list and the caption say.
+The frames show fainter dust beyond that end, and the dust in the glare, and the sky frame has no
+horizon. So a tail can look longer than the list and the caption say.
 
 ## The scene
 A scene is a JSON file, such as [examples/lantern.json](examples/lantern.json). The show starts on
@@ -60,6 +92,7 @@ day 0, and those grains count like any others. A field with no default is requir
 | `outbursts` | none | | A list of outbursts |
 | `gas_tail_au` | 0.25 | 0.001 to 10 | The gas tail's length when the comet is 1 AU from the sun |
 | `seed` | 1 | any integer | Chooses the grains and the stars |
+| `site` | none | | Where on the planet you watch from |
 | **In an orbit** | | | |
 | `perihelion_au` | | 0.005 to 1,000 | The closest distance to the sun |
 | `eccentricity` | | 0 to 10 | 0 is a circle, and 1 or more never returns |
@@ -76,13 +109,19 @@ day 0, and those grains count like any others. A field with no default is requir
 | `day` | | from 0, before the last night | When it happens |
 | `grains` | | 1 to a billion | Extra grains, each as bright as any other. Scale it with `grains_per_day` |
 | `speed_m_s` | 1,000 | 0 to 10,000 | As in `dust` |
+| **In `site`** | | | |
+| `latitude_deg` | | -89 to 89 | North is positive |
+| `tilt_deg` | 23.44 | 0 to 180 | The axial tilt. At 0 the north pole points at the viewer of the view from above, and tilt leans it toward that picture's top. The planet spins counterclockwise, seen from over that pole |
+| `dark_deg` | 12 | 0 to 90 | It's dark when the sun's center is at least this far below the horizon |
+| `lowest_deg` | 5 | 0 to 90 | The head must be at least this high |
 
 A scene is refused if it would release more than 20,000,000 grains, counting its outbursts and the
 days before the show.
 
-On four cores the example takes about 25 seconds, or 5 without frames. Counting the grains takes a
+On four cores Lantern takes about 25 seconds, or 5 without frames. Counting the grains takes a
 moment, or up to 8 seconds for the longest show and lifetime. Tracking 20 million at once needs 3 GB
-and a few seconds a night, and frames of 8192 by 8192 need 6 GB.
+and a few seconds a night, and frames of 8192 by 8192 need 6 GB. NEOWISE takes about 30 seconds, and a
+site adds 6 seconds to the longest show.
 
 ## What's proved and what's tested
 Proved, and where each proof stops:

@@ -2,6 +2,7 @@ import ./samples { light_lantern, light_lantern_json }
 import ./survey { Survey }
 
 const lantern: Str = embed "../examples/lantern.json"
+const neowise: Str = embed "../examples/neowise.json"
 
 fn refusal(good: Str, bad: Str) -> Text {
   _ = Scene.parse(lantern.replace(good, bad)) catch e { return "{e}" }
@@ -24,6 +25,11 @@ test "a mistake is refused, and the message says where it is" {
   expect refusal("51.5", "-0.5") == `"outbursts[0].day": must be 0 to 100000`
   expect refusal("inclination_deg", "tilt")
     == `"comet": line 7: the name at column 5 isn't allowed here`
+}
+
+test "the example with a site is read, with the site's defaults" {
+  expect Scene.parse(neowise).site
+    == Site { latitude_deg: 52.0, tilt_deg: 23.44, dark_deg: 12.0, lowest_deg: 5.0 }
 }
 
 fn site_refusal(fields: Str) -> Text { refusal(`"nights"`, `"site": {` + fields + `}, "nights"`) }
