@@ -49,6 +49,8 @@
   frame less than 340 pixels wide, captions may still overlap.
 - The dome shows no sun, twilight or glare ring, even if the sun is up at 00:00. N, E, S and W are
   just inside the circle. Its lengths are the two tails', without the angle from the sun.
+- The comet has three times the light on the dome, and the stars have the same.
+- A site's tilt doesn't turn the sky frame, whose north is still that of the view from above.
 - A dome's title that's too long for its corner has the night on a second line, and there a name of
   more than 26 characters is cut short.
 - A scene with an unknown field is refused.

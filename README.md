@@ -138,18 +138,25 @@ Proved, and where each proof stops:
 - A night is never listed when its measured angle from the sun is within the `--glare` that was
   given. Night N has the angles that were measured N days into the show, from where the planet then
   was. The measuring itself is only tested.
+- From a site, a night is never listed unless, at its time, the sun is `dark_deg` down and the head
+  `lowest_deg` up, with the planet and the comet where they are that night. Its time is the first
+  dark minute with the head at its highest, and its minutes are counted exactly. The geometry that
+  gives a minute's horizon and an altitude, and writing a minute as a clock time, are only tested.
 - Every measurement of the tails, for the list or a caption, is given that same `--glare`, and the
-  rule for one grain gives it no light within a glare angle. Applying that rule to each grain, and
-  adding up the light into a length, are only tested.
+  rule for one grain gives it no light within a glare angle, or on or below the horizon. Applying
+  that rule to each grain, and adding up the light into a length, are only tested.
 - The longest measured tail comes first, listed nights that tie are in date order, and none is
-  listed twice. No clear night is passed over for a worse one, and the list is shorter than `--top`
-  only if too few nights are clear. Printing it is only tested.
+  listed twice. No night that's clear of the glare and in sight is passed over for a worse one, and
+  the list is shorter than `--top` only if there are too few of those. Printing it is only tested.
 - When a frame's comet is measured to be within that same `--glare`, the only verdict that can be
-  written on it is "lost in the glare". The frames are given the same best nights as the list.
-  Looking up a frame's rank, and painting the words and the ring, are only tested.
-- A run with `--out` that exits with 0 has saved both views of every frame, each under its own
-  view's name, and frame N is drawn from the moment N times `--hours` into the show. Turning those
-  into a file's name and bytes, in the right folder, is only tested.
+  written on it is "lost in the glare". One that's out of sight can only have that or "out of
+  sight". The frames are given the same best nights as the list. Looking up a frame's rank, and
+  painting the words and the ring, are only tested.
+- A frame's time is worked out by the same rule as a night's, and the dome's camera and its caption
+  are given that time. Where things then fall on the dome is only tested.
+- A run with `--out` that exits with 0 has saved both views of every frame, and a dome just if
+  there's a site, each under its own view's name. Frame N is drawn from the moment N times `--hours`
+  into the show. Turning those into a file's name and bytes, in the right folder, is only tested.
 - Frames are only saved in a folder that passed the check for old ones. When the scene or the folder
   is refused, no list is printed and no file or folder is made or changed. The command's only ways
   to change the disk are to make folders and to save files. Which folders are refused is only
@@ -164,10 +171,14 @@ Only tested:
   which one stray grain can't set, and which dust in the glare doesn't change.
 - That a night's frame gives the same lengths as the list, and that a comet has as much dust however
   late its show opens.
+- A site's times, altitudes, azimuths and minutes, against an almanac's method and on exact ties.
+- That dust below the horizon doesn't change a tail's length, and that a night's dome has the list's
+  time, lengths and rank, with the head at its altitude and azimuth.
 - That frames far apart don't need memory for all the grains between them.
 - That the seed chooses the grains and the stars.
 - The pictures. Tests read the captions back from the saved files, and look for the sun, the ring,
-  the orbits and both tails at the pixels where they belong.
+  the orbits and both tails at the pixels where they belong. On the dome they also read the compass,
+  and check that the captions and the sky each keep to their own side of the circle.
 - That a scene in range doesn't stop the command with a panic, on generated orbits and dust.
 
 The ranges above are checked at run time, as the input is read. That Kepler's equation was solved,

@@ -3,6 +3,7 @@ import ./calendar { clock_time }
 import ./camera { Camera, Screen }
 import ./canvas { Canvas }
 import ./captions { dome_caption, mark_compass, verdict_ink, write_dome_title }
+import ./geometry { degrees_apart, sun }
 import ./scene { Scene }
 import ./simulation { Snapshot }
 import ./sky_view { SkyView, night_sky, tail_lengths }
@@ -15,6 +16,28 @@ const comet_exposure = 3.0
 
 // The picture is the largest square that fits the screen.
 pub fn draw(sky: SkyView, scene: Scene, screen: Screen, snapshot: Snapshot) -> Canvas {
+  // The verdict is about the comet that's in this picture.
+  claim before dome_caption(_, corner, text, _) {
+    if corner == :top_right {
+      if degrees_apart(snapshot.planet, snapshot.gas.head, sun) <= sky.glare {
+        text == "lost in the glare"
+      } else if snapshot.viewing?.minutes == 0 {
+        text == "out of sight"
+      }
+    }
+  }
+
+  // The sky is drawn for the horizon at this moment's time, which is the time that's written.
+  claim before Camera.dome(_, horizon) {
+    snapshot.viewing is some(shown) and identical(horizon, shown.horizon)
+  }
+
+  claim before dome_caption(_, corner, text, _) {
+    if corner == :bottom_right {
+      snapshot.viewing is some(shown) and text == clock_time(shown.time)
+    }
+  }
+
   viewing = snapshot.viewing else panic("only a scene with a site has a dome")
   side = min(screen.width, screen.height)
   camera = Camera.dome(Screen { width: side, height: side }, viewing.horizon)

@@ -1,9 +1,6 @@
 // Where things stand in the sky, for someone on the planet.
 import ./geometry { Vector }
 
-// In degrees above the horizon.
-pub type Altitude = F64 where -90.0 <= it <= 90.0
-
 // In whole degrees. North is 0, and east is 90.
 pub type Azimuth = Int where 0 <= it < 360
 
@@ -16,8 +13,8 @@ pub fn Horizon.east(self) -> Vector { @north.cross(@up) }
 // are common: at the equator, the sun is exactly on the horizon at 18:00 every day.
 const steps_per_degree = 1e9
 
-// A point that's at the eye counts as on the horizon.
-pub fn Horizon.altitude(self, point: Vector) -> Altitude {
+// Returns the degrees above the horizon. A point that's at the eye counts as on it.
+pub fn Horizon.altitude(self, point: Vector) -> F64 {
   offset = point - @eye
   degrees = offset.dot(@up).atan2(offset.cross(@up).length()).to_degrees()
   (degrees * steps_per_degree).round() / steps_per_degree

@@ -3,13 +3,14 @@ import io
 import json
 import ./camera { Screen }
 import ./canvas { Side }
+import ./dome_view
 import ./frames
 import ./geometry { Degrees }
 import ./ranking { Count, best_nights, is_in_date_order }
 import ./report { report }
 import ./scene { Scene, TooManyGrains }
 import ./sky_view { SkyView }
-import ./survey { Sight, Survey }
+import ./survey { Sight, Survey, is_seen_at_its_time }
 
 // Animates a comet's dust and gas tails, and ranks the nights when they look longest.
 data Options {
@@ -29,6 +30,7 @@ Options is cli.Cli {
 // The list and the frames are judged by the glare angle that's on the command line.
 claim before report(_, _, glare) { is_users_glare(glare) }
 claim before SkyView.draw(view, _, _, _) { is_users_glare(view.glare) }
+claim before dome_view.draw(view, _, _, _) { is_users_glare(view.glare) }
 claim before Sight.of(_, glare) { is_users_glare(glare) }
 
 // No file is ever deleted.
@@ -50,8 +52,17 @@ fn run(options: Options) {
 
   claim before best_nights(nights, _, _) { is_in_date_order(nights) }
 
+  // From a site, a night is only listed if at its time it's dark and the head is high enough.
+  claim before report(_, best, _) {
+    last Scene.parse returned scene and every night in best { is_seen_at_its_time(scene, night) }
+  }
+
   // The frames recommend the nights in that list.
   claim before SkyView.draw(view, _, _, _) {
+    last report(_, listed, _) returned _ and identical(view.best[..], listed)
+  }
+
+  claim before dome_view.draw(view, _, _, _) {
     last report(_, listed, _) returned _ and identical(view.best[..], listed)
   }
 

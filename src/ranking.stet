@@ -46,6 +46,14 @@ pub fn best_nights(nights: [Night], glare: Degrees, count: Count) -> List<Night>
   var clear =
     nights.filter(night => not is_in_glare(night.sight, glare) and not is_out_of_sight(night.sight))
   clear.sort_by(night => -night.sight.longer_tail())
+  prove every night in nights {
+    if night.sight.to_sun > glare and is_in_sight(night.sight) { clear.has(night) }
+  }
+
+  prove every lower in 0..clear.size {
+    every higher in 0..lower { is_as_long(clear[higher].sight, clear[lower].sight) }
+  }
+
   clear.first_items(count)
 }
 

@@ -67,6 +67,17 @@ pub fn Simulation.advance(edit self, time: Second) -> Snapshot {
   // It's seen from where the planet is now.
   claim identical(result.planet, @scene.planet.motion_on(to_days(time)).position)
 
+  // With a site, the time to look is worked out for this moment's planet and head.
+  claim match @scene.site {
+    some(site) => result.viewing is some(viewing)
+      and identical(viewing, site.viewing(result.planet, result.gas.head))
+    none => result.viewing is none
+  }
+
+  claim if @scene.site is some(site) and result.viewing is some(viewing) and viewing.minutes > 0 {
+    site.can_see(result.planet, result.gas.head, viewing.time)
+  }
+
   claim identical(@scene, old @scene) and @cloud.lifetime == old @cloud.lifetime
 
   // Old grains retire as each day of the show passes, however far off `time` is.

@@ -3,9 +3,10 @@ import json { Json }
 import math { tau }
 import ./calendar { Minute, midnight, minutes_per_day }
 import ./geometry { Degrees, Vector, sun, xyz }
-import ./horizon { Altitude, Azimuth, Horizon }
+import ./horizon { Azimuth, Horizon }
 
 type Latitude = F64 where -89.0 <= it <= 89.0, "must be -89 to 89"
+type Altitude = F64 where -90.0 <= it <= 90.0
 type FromHorizon = F64 where 0.0 <= it <= 90.0, "must be 0 to 90"
 
 pub data Site {
@@ -24,16 +25,53 @@ pub data Viewing {
   altitude: Altitude,
   azimuth: Azimuth,
   minutes: Size,  // How many are dark with the head high enough.
-}
+} where horizon.eye.is_finite() and horizon.up.is_finite() and horizon.north.is_finite()
 
 // Only the sky turns. The planet and the head stay where they are all night.
 pub fn Site.viewing(self, planet: Vector, head: Vector) -> Viewing {
+  // The horizon, and the head's place, are those at the time that's given.
+  claim identical(result.horizon, @horizon_at(planet, result.time))
+  claim result.altitude == result.horizon.altitude(head)
+    and result.azimuth == result.horizon.azimuth(head)
+
+  // The time is the dark minute when the head is highest, the first on a tie, or else 00:00.
+  claim @is_dark(planet, result.time) or result.time == 720
+  claim every minute in 0..1440 {
+    if @is_dark(planet, minute) {
+      @is_dark(planet, result.time)
+        and @horizon_at(planet, minute).altitude(head) <= result.altitude
+        and (minute >= result.time or @horizon_at(planet, minute).altitude(head) < result.altitude)
+    }
+  }
+
+  // Every minute when the head can be seen is counted. If there's any, it can be seen at that time.
+  claim result.minutes == range_list(0, 1440).count(minute => @can_see(planet, head, minute))
+  claim if result.minutes > 0 { @can_see(planet, head, result.time) }
+
   spin = @spin(planet)
   var time: Minute = midnight, highest = -F64.infinity(), minutes = 0
   for minute in 0..minutes_per_day {
+    invariant minutes == range_list(0, minute).count(past => @can_see(planet, head, past))
+    invariant if minutes > 0 { highest >= @lowest_deg }
+    invariant if highest == -F64.infinity() {
+      time == 720
+    } else {
+      time < minute
+        and @is_dark(planet, time)
+        and highest == @horizon_at(planet, time).altitude(head)
+    }
+
+    invariant every past in 0..minute {
+      if @is_dark(planet, past) {
+        @horizon_at(planet, past).altitude(head) <= highest
+          and (past >= time or @horizon_at(planet, past).altitude(head) < highest)
+      }
+    }
+
     horizon = spin.horizon(minute)
-    if horizon.altitude(sun) > -@dark_deg { continue }
-    altitude = horizon.altitude(head)
+    is_dark = horizon.altitude(sun) <= -@dark_deg
+    if not is_dark { continue }
+    altitude: Altitude = horizon.altitude(head)
     if altitude >= @lowest_deg { minutes += 1 }
     if altitude > highest {
       time = minute
@@ -49,6 +87,21 @@ pub fn Site.viewing(self, planet: Vector, head: Vector) -> Viewing {
     azimuth: horizon.azimuth(head),
     minutes,
   }
+}
+
+// At that minute it's dark, and the head is high enough.
+pub spec fn Site.can_see(self, planet: Vector, head: Vector, minute: Int) -> Bool {
+  0 <= minute < 1440
+    and @is_dark(planet, minute)
+    and @horizon_at(planet, minute).altitude(head) >= @lowest_deg
+}
+
+spec fn Site.is_dark(self, planet: Vector, minute: Minute) -> Bool {
+  @horizon_at(planet, minute).altitude(sun) <= -@dark_deg
+}
+
+spec fn Site.horizon_at(self, planet: Vector, minute: Minute) -> Horizon {
+  @spin(planet).horizon(minute)
 }
 
 // How a site is carried around the pole. `noon` and `evening` are the points of the sky's equator

@@ -39,6 +39,12 @@ pub fn SkyView.draw(self, scene: Scene, screen: Screen, snapshot: Snapshot) -> C
     }
   }
 
+  claim before caption(_, corner, text, _) {
+    if corner == :top_right and snapshot.viewing?.minutes == 0 {
+      text == "out of sight" or text == "lost in the glare"
+    }
+  }
+
   camera = @aim(scene, screen, snapshot)
   var canvas = Canvas(screen.width, screen.height)
   @paint_sunlight(edit canvas, camera, snapshot.planet)

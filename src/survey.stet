@@ -1,6 +1,6 @@
 // Measures how the comet looks from the planet on each night.
 import parallel
-import ./calendar { seconds_per_day }
+import ./calendar { seconds_per_day, to_days }
 import ./cloud { Speck }
 import ./geometry { Degrees, degrees_apart, sun }
 import ./nucleus { Nucleus }
@@ -32,21 +32,49 @@ pub fn Survey.of(scene: Scene, glare: Degrees) -> Survey {
   claim Sight.of.calls.size == scene.nights
   claim every index, night in result.nights { identical(night.sight, Sight.of.calls[index].result) }
 
+  // From a site, a night that has any minutes can be seen at its time.
+  claim every night in result.nights { has_true_time(scene, night) }
+
   // The counts are of every grain that left the nucleus, and of those seen on the last night.
   claim result.released == Nucleus.launch.calls.size
   claim last Sight.of(snapshot, _) returned _ and result.tracked == snapshot.dust.size
 
   var simulation = Simulation(scene), nights = List<Night>()
   for number in 1..=scene.nights {
+    invariant identical(simulation.scene, scene)
+    invariant every past in nights { has_true_time(scene, past) }
+
     snapshot = simulation.advance(number * seconds_per_day)
-    nights.push(Night { number, sight: Sight.of(snapshot, glare) })
+    night = Night { number, sight: Sight.of(snapshot, glare) }
+    prove identical(snapshot.planet, scene.planet.motion_on(to_days(number * 86_400)).position)
+    prove identical(snapshot.gas.head, scene.comet.motion_on(to_days(number * 86_400)).position)
+    prove has_true_time(scene, night)
+    nights.push(night)
   }
 
   cloud = simulation.cloud
   Survey { nights, released: cloud.released, tracked: cloud.grains.size, retired: cloud.retired }
 }
 
+pub spec fn has_true_time(scene: Scene, night: Night) -> Bool {
+  if night.sight.viewing?.minutes != 0 { is_seen_at_its_time(scene, night) }
+}
+
+// If the scene has a site, then at the night's time it's dark there and the head is high enough.
+pub spec fn is_seen_at_its_time(scene: Scene, night: Night) -> Bool {
+  site = scene.site else return true
+  day = to_days(night.number * 86_400)
+  night.sight.viewing is some(viewing)
+    and site.can_see(
+      scene.planet.motion_on(day).position,
+      scene.comet.motion_on(day).position,
+      viewing.time,
+    )
+}
+
 pub fn Sight.of(snapshot: Snapshot, glare: Degrees) -> Sight {
+  claim identical(result.viewing, snapshot.viewing)
+
   Sight {
     to_sun: degrees_apart(snapshot.planet, snapshot.comet(), sun),
     dust_tail: dust_tail_degrees(snapshot, glare),
