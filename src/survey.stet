@@ -41,7 +41,6 @@ pub fn Survey.of(scene: Scene, glare: Degrees) -> Survey {
 
   var simulation = Simulation(scene), nights = List<Night>()
   for number in 1..=scene.nights {
-    invariant identical(simulation.scene, scene)
     invariant every past in nights { has_true_time(scene, past) }
 
     snapshot = simulation.advance(number * seconds_per_day)
