@@ -1,12 +1,18 @@
 # Notes
 
+## Open question
+- With `--at`, should the list have a night when the comet can be seen, but not at that time? The
+  ticket doesn't say, and rule 10 forbids it. So for now that night is out of sight, however many
+  minutes it has: it isn't listed, it counts among the other nights out of sight, and its frames say
+  so. From 52° north, NEOWISE's night 78 is listed at 22:30, but not at 21:30, before it's dark.
+
 ## Rules that must always hold
 1. The gas tail always points away from the sun.
 2. Grains released equal grains still tracked plus grains retired, counting those from before day 0.
 3. No grain appears before its release, even if that was before day 0.
 4. A night is never recommended when the comet lies within my glare angle of the sun.
 5. The longest tail comes first, and no night that's clear of the glare, and in sight from my site
-   if I have one, is passed over for a worse one.
+   at its time if I have one, is passed over for a worse one.
 6. Grains come faster near the sun, and sunlight pushes the small ones farther out.
 7. A frame shows the view and the time that its name gives, and agrees with the printed list about
    the glare angle, the ranks and the tails' lengths.
@@ -17,6 +23,8 @@
 11. Dust on or below my horizon never lengthens a tail.
 12. A night's dome frame agrees with the list about the time, the lengths, the rank and where the
     head is.
+13. With `--at`, every row of the list and every dome frame is for the time that I gave.
+14. Without `--at`, the list and the frames are as they were before that option, byte for byte.
 
 ## Other rules that a user would notice
 - The sun is ours, and a day is 24 hours on any planet.
@@ -47,10 +55,12 @@
 - Captions are in capitals, and a character that the font lacks is shown as a question mark.
 - A name that would crowd out the night or the verdict is cut short, and ends in three dots. In a
   frame less than 340 pixels wide, captions may still overlap.
-- The dome shows no sun, twilight or glare ring, even if the sun is up at 00:00. N, E, S and W are
-  just inside the circle. Its lengths are the two tails', without the angle from the sun.
+- The dome shows no sun, twilight or glare ring, even if the sun is up at its time. N, E, S and W
+  are just inside the circle. Its lengths are the two tails', without the angle from the sun.
 - The comet has three times the light on the dome, and the stars have the same.
 - A site's tilt doesn't turn the sky frame, whose north is still that of the view from above.
 - A dome's title that's too long for its corner has the night on a second line, and there a name of
   more than 26 characters is cut short.
 - A scene with an unknown field is refused.
+- `--at` with no site is refused after any mistake in the scene itself, and before the folder is
+  looked at.
