@@ -21,7 +21,7 @@ pub fn draw(sky: SkyView, scene: Scene, screen: Screen, snapshot: Snapshot) -> C
     if corner == :top_right {
       if degrees_apart(snapshot.planet, snapshot.gas.head, sun) <= sky.glare {
         text == "lost in the glare"
-      } else if snapshot.viewing?.minutes == 0 {
+      } else if snapshot.viewing?.is_in_sight == false {
         text == "out of sight"
       }
     }

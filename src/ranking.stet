@@ -7,8 +7,8 @@ pub type Count = Int where it >= 1
 // A comet that's exactly at the glare angle counts as within it.
 pub fn is_in_glare(sight: Sight, glare: Degrees) -> Bool { sight.to_sun <= glare }
 
-// No dark minute has the head high enough. Without a site, no night is out of sight.
-pub fn is_out_of_sight(sight: Sight) -> Bool { sight.viewing?.minutes == 0 }
+// At the night's time it isn't dark, or the head is too low. Without a site, that never happens.
+pub fn is_out_of_sight(sight: Sight) -> Bool { sight.viewing?.is_in_sight == false }
 
 // Returns at most `count` nights, the best first. Nights that tie keep their order.
 pub fn best_nights(nights: [Night], glare: Degrees, count: Count) -> List<Night> {
@@ -58,7 +58,7 @@ pub fn best_nights(nights: [Night], glare: Degrees, count: Count) -> List<Night>
 }
 
 pub spec fn is_in_sight(sight: Sight) -> Bool {
-  if sight.viewing is some(viewing) { viewing.minutes > 0 }
+  if sight.viewing is some(viewing) { viewing.is_in_sight }
 }
 
 // One of the first sight's tails is at least as long as both of the second's.

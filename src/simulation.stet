@@ -74,7 +74,7 @@ pub fn Simulation.advance(edit self, time: Second) -> Snapshot {
     none => result.viewing is none
   }
 
-  claim if @scene.site is some(site) and result.viewing is some(viewing) and viewing.minutes > 0 {
+  claim if @scene.site is some(site) and result.viewing is some(viewing) and viewing.is_in_sight {
     site.can_see(result.planet, result.gas.head, viewing.time)
   }
 

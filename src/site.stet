@@ -24,7 +24,8 @@ pub data Viewing {
   horizon: Horizon,
   altitude: Altitude,
   azimuth: Azimuth,
-  minutes: Size,  // How many are dark with the head high enough.
+  is_in_sight: Bool,  // At that time it's dark, with the head high enough.
+  minutes: Size,      // How many in the whole night are like that.
 } where horizon.eye.is_finite() and horizon.up.is_finite() and horizon.north.is_finite()
 
 // Only the sky turns. The planet and the head stay where they are all night.
@@ -44,9 +45,12 @@ pub fn Site.viewing(self, planet: Vector, head: Vector) -> Viewing {
     }
   }
 
+  // The night is in sight just if the head can be seen at that time.
+  claim result.is_in_sight == @can_see(planet, head, result.time)
+
   // Every minute when the head can be seen is counted. If there's any, it can be seen at that time.
   claim result.minutes == range_list(0, 1440).count(minute => @can_see(planet, head, minute))
-  claim if result.minutes > 0 { @can_see(planet, head, result.time) }
+  claim result.is_in_sight == (result.minutes > 0)
 
   spin = @spin(planet)
   var time: Minute = midnight, highest = -F64.infinity(), minutes = 0
@@ -85,6 +89,7 @@ pub fn Site.viewing(self, planet: Vector, head: Vector) -> Viewing {
     horizon,
     altitude: horizon.altitude(head),
     azimuth: horizon.azimuth(head),
+    is_in_sight: horizon.altitude(sun) <= -@dark_deg and horizon.altitude(head) >= @lowest_deg,
     minutes,
   }
 }

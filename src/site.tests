@@ -93,6 +93,7 @@ test "any site's time, altitude, azimuth and minutes match an almanac's" (
   expect viewing.minutes <= maybe_dark.count(at => heads[at] >= site.lowest_deg - 1e-9)
   expect maybe_dark.has(viewing.time) or (surely_dark.is_empty() and viewing.time == 720)
   expect surely_dark.all(at => heads[at] <= viewing.altitude + 1e-9)
+  expect viewing.is_in_sight == (viewing.minutes > 0)
 
   (altitude, azimuth) = almanac_sky(site, planet, head, viewing.time)
   expect viewing.altitude.is_near(altitude, 1e-9)

@@ -40,7 +40,7 @@ pub fn SkyView.draw(self, scene: Scene, screen: Screen, snapshot: Snapshot) -> C
   }
 
   claim before caption(_, corner, text, _) {
-    if corner == :top_right and snapshot.viewing?.minutes == 0 {
+    if corner == :top_right and snapshot.viewing?.is_in_sight == false {
       text == "out of sight" or text == "lost in the glare"
     }
   }

@@ -32,7 +32,7 @@ pub fn Survey.of(scene: Scene, glare: Degrees) -> Survey {
   claim Sight.of.calls.size == scene.nights
   claim every index, night in result.nights { identical(night.sight, Sight.of.calls[index].result) }
 
-  // From a site, a night that has any minutes can be seen at its time.
+  // From a site, a night that's in sight can be seen at its time.
   claim every night in result.nights { has_true_time(scene, night) }
 
   // The counts are of every grain that left the nucleus, and of those seen on the last night.
@@ -56,7 +56,7 @@ pub fn Survey.of(scene: Scene, glare: Degrees) -> Survey {
 }
 
 pub spec fn has_true_time(scene: Scene, night: Night) -> Bool {
-  if night.sight.viewing?.minutes != 0 { is_seen_at_its_time(scene, night) }
+  if night.sight.viewing?.is_in_sight != false { is_seen_at_its_time(scene, night) }
 }
 
 // If the scene has a site, then at the night's time it's dark there and the head is high enough.
