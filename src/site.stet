@@ -29,16 +29,19 @@ pub data Viewing {
 } where horizon.eye.is_finite() and horizon.up.is_finite() and horizon.north.is_finite()
 
 // Only the sky turns. The planet and the head stay where they are all night.
-pub fn Site.viewing(self, planet: Vector, head: Vector) -> Viewing {
+pub fn Site.viewing(self, planet: Vector, head: Vector, at: Minute? = none) -> Viewing {
   // The horizon, and the head's place, are those at the time that's given.
   claim identical(result.horizon, @horizon_at(planet, result.time))
   claim result.altitude == result.horizon.altitude(head)
     and result.azimuth == result.horizon.azimuth(head)
 
-  // The time is the dark minute when the head is highest, the first on a tie, or else 00:00.
-  claim @is_dark(planet, result.time) or result.time == 720
+  // The time is `at`, if there is one.
+  claim if at is some(chosen) { result.time == chosen }
+
+  // Otherwise it's the dark minute when the head is highest, the first on a tie, or else 00:00.
+  claim if at is none { @is_dark(planet, result.time) or result.time == 720 }
   claim every minute in 0..1440 {
-    if @is_dark(planet, minute) {
+    if at is none and @is_dark(planet, minute) {
       @is_dark(planet, result.time)
         and @horizon_at(planet, minute).altitude(head) <= result.altitude
         and (minute >= result.time or @horizon_at(planet, minute).altitude(head) < result.altitude)
@@ -48,9 +51,9 @@ pub fn Site.viewing(self, planet: Vector, head: Vector) -> Viewing {
   // The night is in sight just if the head can be seen at that time.
   claim result.is_in_sight == @can_see(planet, head, result.time)
 
-  // Every minute when the head can be seen is counted. If there's any, it can be seen at that time.
+  // Every minute when the head can be seen is counted. If there's any, the best time is one.
   claim result.minutes == range_list(0, 1440).count(minute => @can_see(planet, head, minute))
-  claim result.is_in_sight == (result.minutes > 0)
+  claim if at is none { result.is_in_sight == (result.minutes > 0) }
 
   spin = @spin(planet)
   var time: Minute = midnight, highest = -F64.infinity(), minutes = 0
@@ -83,6 +86,7 @@ pub fn Site.viewing(self, planet: Vector, head: Vector) -> Viewing {
     }
   }
 
+  if at is some(chosen) { time = chosen }
   horizon = spin.horizon(time)
   Viewing {
     time,

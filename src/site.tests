@@ -51,6 +51,22 @@ test "with the sun over a pole, one half of the planet is dark all day and the o
     == "00:00, -40.00 at 180, for 0"
 }
 
+test "at a set time, the head is in sight from the minute it's dark until it's too low" {
+  // It's dark from 18:48, and this head is 5° up at 23:40.
+  (at, time, altitude, is_in_sight) = each(
+    (360, "18:00", 90.0, false),
+    (407, "18:47", 78.25, false),
+    (408, "18:48", 78.0, true),
+    (700, "23:40", 5.0, true),
+    (701, "23:41", 4.75, false),
+    (825, "01:45", -26.25, false),
+  )
+
+  viewing = equator.viewing(home, home + xyz(0.0, -1.0, 0.0), at)
+  expect (clock_time(viewing.time), viewing.altitude) == (time, altitude)
+  expect viewing.is_in_sight == is_in_sight and viewing.minutes == 293
+}
+
 // Returns a direction's right ascension and declination, in radians.
 fn almanac_place(site: Site, toward: Vector) -> (F64, F64) {
   (sine, cosine) = (site.tilt_deg.to_radians().sin(), site.tilt_deg.to_radians().cos())
@@ -100,4 +116,25 @@ test "any site's time, altitude, azimuth and minutes match an almanac's" (
   if altitude.abs() < 89.999 {
     expect (F64(viewing.azimuth) - azimuth + 180.0).floor_mod(360.0).is_near(180.0, 0.500001)
   }
+}
+
+test "at any set time, the head is where an almanac has it, and the minutes are the whole night's" (
+  site: Site,
+  at: Minute,
+  from: (Bool, Positive, Small, Small),
+  to: (Small, Small, Small),
+) {
+  planet = xyz(F64(from.1), F64(from.2), F64(from.3)) * if from.0 { 1.0 } else { -1.0 }
+  head = xyz(F64(to.0) + 0.5, F64(to.1), F64(to.2))
+  viewing = site.viewing(planet, head, at)
+  expect viewing.time == at and viewing.minutes == site.viewing(planet, head).minutes
+
+  (altitude, azimuth) = almanac_sky(site, planet, head, at)
+  expect viewing.altitude.is_near(altitude, 1e-9)
+  if altitude.abs() < 89.999 {
+    expect (F64(viewing.azimuth) - azimuth + 180.0).floor_mod(360.0).is_near(180.0, 0.500001)
+  }
+
+  to_spare = min(-site.dark_deg - almanac_sky(site, planet, sun, at).0, altitude - site.lowest_deg)
+  if to_spare.abs() > 1e-9 { expect viewing.is_in_sight == (to_spare > 0.0) }
 }
