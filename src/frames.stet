@@ -1,7 +1,7 @@
 // Saves the animation, as numbered PPM files.
 import io
 import ./above_view
-import ./calendar { seconds_per_hour }
+import ./calendar { Minute, seconds_per_hour }
 import ./camera { Screen }
 import ./canvas { Canvas }
 import ./dome_view
@@ -43,7 +43,14 @@ fn last_frame(scene: Scene, hours: Hours) -> Int { scene.nights * 24 / hours }
 
 fn file_name(view: Str, frame: Int) -> Text { "{view}-{frame.zero_pad(4)}.ppm" }
 
-pub fn save_all(folder: Path, scene: Scene, sky: SkyView, screen: Screen, hours: Hours) {
+pub fn save_all(
+  folder: Path,
+  scene: Scene,
+  sky: SkyView,
+  screen: Screen,
+  hours: Hours,
+  at: Minute?,
+) {
   // Frame N is named for the view that drew it, from the moment N times `hours` into the show.
   claim before save(_, view, frame, canvas) { was_drawn(canvas, view, frame * hours * 3600) }
 
@@ -62,7 +69,7 @@ pub fn save_all(folder: Path, scene: Scene, sky: SkyView, screen: Screen, hours:
   }
 
   io.make_folders(folder)
-  var simulation = Simulation(scene)
+  var simulation = Simulation(scene, at)
   for frame in 0..=last_frame(scene, hours) {
     snapshot = simulation.advance(frame * hours * seconds_per_hour)
     save(folder, "above", frame, above_view.draw(scene, screen, snapshot))

@@ -1,6 +1,7 @@
 import cli
 import io
 import json
+import ./calendar { ClockTime }
 import ./camera { Screen }
 import ./canvas { Side }
 import ./dome_view
@@ -17,6 +18,7 @@ data Options {
   scene: cli.File,           // a JSON file that describes the comet and the planet
   glare: Degrees = 15.0,     // never recommend a night with the comet this near the sun
   top: Count = 10,           // how many nights to list
+  at: ClockTime?,            // look from the scene's site at this time on every night
   out: cli.File?,            // write PPM frames to this folder
   hours: frames.Hours = 24,  // the time between frames
   width: Side = 960,         // of a frame, in pixels
@@ -24,8 +26,10 @@ data Options {
 }
 
 Options is cli.Cli {
-  scene as "SCENE", glare as "--glare DEGREES", out as "-o --out FOLDER"
+  scene as "SCENE", glare as "--glare DEGREES", at as "--at HH:MM", out as "-o --out FOLDER"
 }
+
+type TimeWithoutSite {}
 
 // The list and the frames are judged by the glare angle that's on the command line.
 claim before report(_, _, glare) { is_users_glare(glare) }
@@ -67,8 +71,8 @@ fn run(options: Options) {
   }
 
   // The frames show the scene that was ranked, with the user's size and hours.
-  claim before frames.save_all(_, shown, _, screen, hours) {
-    last Survey.of(ranked, _) returned _
+  claim before frames.save_all(_, shown, _, screen, hours, _) {
+    last Survey.of(ranked, _, _) returned _
       and identical(shown, ranked)
       and (screen.width, screen.height, hours) == (options.width, options.height, options.hours)
   }
@@ -77,12 +81,12 @@ fn run(options: Options) {
 
   // The scene is accepted before the folder is looked at, and before any grain is followed.
   claim before frames.check_folder(_, _, _) { Scene.parse returned _ }
-  claim before Survey.of(scene, _) {
+  claim before Survey.of(scene, _, _) {
     last Scene.parse returned accepted and identical(scene, accepted)
   }
 
   // The folder was checked for the frames that are saved in it.
-  claim before frames.save_all(folder, scene, _, _, hours) {
+  claim before frames.save_all(folder, scene, _, _, hours, _) {
     last frames.check_folder(checked, planned, interval) returned _
       and identical(folder, checked)
       and identical(scene, planned)
@@ -95,15 +99,17 @@ fn run(options: Options) {
   }
 
   scene = Scene.parse(io.read(options.scene.path()))
+  at = options.at?.minute
+  if at is not none and scene.site is none { fail TimeWithoutSite {} }
   if options.out is some(folder) { frames.check_folder(folder.path(), scene, options.hours) }
 
-  survey = Survey.of(scene, options.glare)
+  survey = Survey.of(scene, options.glare, at)
   best = best_nights(survey.nights, options.glare, options.top)
   Console.print(report(survey, best, options.glare))
   if options.out is some(folder) {
     screen = Screen { width: options.width, height: options.height }
     sky = SkyView(survey.nights, best, options.glare, scene.seed)
-    frames.save_all(folder.path(), scene, sky, screen, options.hours)
+    frames.save_all(folder.path(), scene, sky, screen, options.hours, at)
   }
 }
 
@@ -125,6 +131,7 @@ fn main() -> u8 {
     return match failure {
       json.Error(e) => io.report(2, "comet: in the scene: {e}")
       TooManyGrains(e) => io.report(2, "comet: in the scene: {e}")
+      TimeWithoutSite(_) => io.report(2, "comet: --at needs a scene that has a site")
       frames.Leftover(frame) => io.report(
         1,
         "comet: the --out folder has {frame.name}, which this run wouldn't replace. {leftover_advice}",

@@ -1,5 +1,5 @@
 // Plays a scene forward in time.
-import ./calendar { Second, seconds_per_day, to_days }
+import ./calendar { Minute, Second, seconds_per_day, to_days }
 import ./cloud { Cloud, Grain, Speck }
 import ./gas { GasTail }
 import ./geometry { Vector }
@@ -7,7 +7,12 @@ import ./nucleus { Nucleus }
 import ./scene { Scene }
 import ./site { Viewing }
 
-pub type Simulation { pub readonly scene: Scene, nucleus: Nucleus, pub readonly cloud: Cloud }
+pub type Simulation {
+  pub readonly scene: Scene,
+  pub readonly at: Minute?,  // The time to look on every night, if the user set one.
+  nucleus: Nucleus,
+  pub readonly cloud: Cloud,
+}
   claim @nucleus.now == @cloud.now
 
 // Where everything is at one moment.
@@ -36,15 +41,16 @@ pub fn dust_landmark(scene: Scene, time: Second) -> Vector {
   Grain { released_at, start, radius_microns: scene.dust.radius_above(0.1) }.position_at(time)
 }
 
-pub fn Simulation.new(scene: Scene) -> Simulation {
+pub fn Simulation.new(scene: Scene, at: Minute? = none) -> Simulation {
   claim identical(result.scene, scene) and result.cloud.lifetime == scene.dust.lifetime()
+  claim result.at == at
 
   // Dust is followed from one lifetime before day 0.
   claim result.cloud.now == -scene.dust.lifetime()
 
   nucleus = scene.nucleus()
   cloud = Cloud(scene.dust.lifetime(), nucleus.now)
-  Simulation { scene, nucleus, cloud }
+  Simulation { scene, at, nucleus, cloud }
 }
 
 pub fn Simulation.advance(edit self, time: Second) -> Snapshot {
@@ -70,7 +76,7 @@ pub fn Simulation.advance(edit self, time: Second) -> Snapshot {
   // With a site, the time to look is worked out for this moment's planet and head.
   claim match @scene.site {
     some(site) => result.viewing is some(viewing)
-      and identical(viewing, site.viewing(result.planet, result.gas.head))
+      and identical(viewing, site.viewing(result.planet, result.gas.head, @at))
     none => result.viewing is none
   }
 
@@ -78,7 +84,7 @@ pub fn Simulation.advance(edit self, time: Second) -> Snapshot {
     site.can_see(result.planet, result.gas.head, viewing.time)
   }
 
-  claim identical(@scene, old @scene) and @cloud.lifetime == old @cloud.lifetime
+  claim identical(@scene, old @scene) and @at == old @at and @cloud.lifetime == old @cloud.lifetime
 
   // Old grains retire as each day of the show passes, however far off `time` is.
   while @cloud.now < time {
@@ -96,6 +102,6 @@ pub fn Simulation.advance(edit self, time: Second) -> Snapshot {
     gas: GasTail(head, @scene.gas_tail_au),
     dust: @cloud.specks(),
     daily_light: F64(@scene.dust.grains_per_day),
-    viewing: @scene.site.map(site => site.viewing(planet, head)),
+    viewing: @scene.site.map(site => site.viewing(planet, head, @at)),
   }
 }

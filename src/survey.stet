@@ -1,6 +1,6 @@
 // Measures how the comet looks from the planet on each night.
 import parallel
-import ./calendar { seconds_per_day, to_days }
+import ./calendar { Minute, seconds_per_day, to_days }
 import ./cloud { Speck }
 import ./geometry { Degrees, degrees_apart, sun }
 import ./nucleus { Nucleus }
@@ -22,7 +22,7 @@ pub type Survey {
 }
   claim @released == @tracked + @retired
 
-pub fn Survey.of(scene: Scene, glare: Degrees) -> Survey {
+pub fn Survey.of(scene: Scene, glare: Degrees, at: Minute? = none) -> Survey {
   // Every night is measured once, in order, and night N is N days into the show.
   claim result.nights.size == scene.nights
   claim every index, night in result.nights { night.number == index + 1 }
@@ -39,7 +39,7 @@ pub fn Survey.of(scene: Scene, glare: Degrees) -> Survey {
   claim result.released == Nucleus.launch.calls.size
   claim last Sight.of(snapshot, _) returned _ and result.tracked == snapshot.dust.size
 
-  var simulation = Simulation(scene), nights = List<Night>()
+  var simulation = Simulation(scene, at), nights = List<Night>()
   for number in 1..=scene.nights {
     invariant every past in nights { has_true_time(scene, past) }
 
