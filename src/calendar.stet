@@ -32,6 +32,9 @@ pub ClockTime is FromText {
   misfit = "must be HH:MM, from 00:00 to 23:59"
 
   fn read(text: Str) -> ClockTime? {
+    // The time is written back just as it was given.
+    claim if result is some(time) { clock_time(time.minute) == text }
+
     for minute in 0..minutes_per_day {
       if clock_time(minute) == text { return ClockTime { minute } }
     }

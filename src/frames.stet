@@ -54,6 +54,15 @@ pub fn save_all(
   // Frame N is named for the view that drew it, from the moment N times `hours` into the show.
   claim before save(_, view, frame, canvas) { was_drawn(canvas, view, frame * hours * 3600) }
 
+  // From a site, every sky and dome is drawn for the time `at`, if there is one.
+  claim before SkyView.draw(_, _, _, shown) {
+    if scene.site is not none and at is some(chosen) { shown.viewing?.time == chosen }
+  }
+
+  claim before dome_view.draw(_, _, _, shown) {
+    if at is some(chosen) { shown.viewing?.time == chosen }
+  }
+
   // Each view is saved for every frame, up to the last that falls within the show.
   claim before save(_, view, frame, _) {
     save.calls.size

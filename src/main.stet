@@ -61,6 +61,16 @@ fn run(options: Options) {
     last Scene.parse returned scene and every night in best { is_seen_at_its_time(scene, night) }
   }
 
+  // With --at, every night in the list is for that time. Without it, no time is set.
+  claim before report(_, best, _) {
+    if options.at is some(at) {
+      every night in best { night.sight.viewing?.time == at.minute }
+    }
+  }
+
+  claim before Survey.of(_, _, at) { at == options.at?.minute }
+  claim before frames.save_all(_, _, _, _, _, at) { at == options.at?.minute }
+
   // The frames recommend the nights in that list.
   claim before SkyView.draw(view, _, _, _) {
     last report(_, listed, _) returned _ and identical(view.best[..], listed)
@@ -95,6 +105,11 @@ fn run(options: Options) {
 
   // A run that's refused prints no list, and makes or changes no file.
   claim if Scene.parse failed or frames.check_folder failed {
+    fails and Console.print never called and io.make_folders never called and io.save never called
+  }
+
+  // So is one with --at and no site.
+  claim if options.at is not none and last Scene.parse returned scene and scene.site is none {
     fails and Console.print never called and io.make_folders never called and io.save never called
   }
 

@@ -84,6 +84,8 @@ pub fn Simulation.advance(edit self, time: Second) -> Snapshot {
     site.can_see(result.planet, result.gas.head, viewing.time)
   }
 
+  claim if @scene.site is not none and @at is some(chosen) { result.viewing?.time == chosen }
+
   claim identical(@scene, old @scene) and @at == old @at and @cloud.lifetime == old @cloud.lifetime
 
   // Old grains retire as each day of the show passes, however far off `time` is.

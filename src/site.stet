@@ -59,7 +59,7 @@ pub fn Site.viewing(self, planet: Vector, head: Vector, at: Minute? = none) -> V
   var time: Minute = midnight, highest = -F64.infinity(), minutes = 0
   for minute in 0..minutes_per_day {
     invariant minutes == range_list(0, minute).count(past => @can_see(planet, head, past))
-    invariant if minutes > 0 { highest >= @lowest_deg }
+    invariant (minutes > 0) == (highest >= @lowest_deg)
     invariant if highest == -F64.infinity() {
       time == 720
     } else {
@@ -84,6 +84,10 @@ pub fn Site.viewing(self, planet: Vector, head: Vector, at: Minute? = none) -> V
       time = minute
       highest = altitude
     }
+  }
+
+  prove every minute in 0..1440 {
+    if @is_dark(planet, minute) { highest != -F64.infinity() }
   }
 
   if at is some(chosen) { time = chosen }

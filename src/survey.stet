@@ -35,6 +35,11 @@ pub fn Survey.of(scene: Scene, glare: Degrees, at: Minute? = none) -> Survey {
   // From a site, a night that's in sight can be seen at its time.
   claim every night in result.nights { has_true_time(scene, night) }
 
+  // Its time is `at`, if there is one.
+  claim if scene.site is not none and at is some(chosen) {
+    every night in result.nights { night.sight.viewing?.time == chosen }
+  }
+
   // The counts are of every grain that left the nucleus, and of those seen on the last night.
   claim result.released == Nucleus.launch.calls.size
   claim last Sight.of(snapshot, _) returned _ and result.tracked == snapshot.dust.size
