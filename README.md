@@ -23,6 +23,7 @@ orbits, and `sky-0071.ppm` is the view from the planet, with a ring at the glare
 |-|-|-|
 | `--glare DEGREES` | 15 | A night with the comet this near the sun, or nearer, is never recommended. Dust that near adds nothing to a tail |
 | `--top N` | 10 | How many nights to list |
+| `--at HH:MM` | each night's best | The time to look from the scene's site, from 00:00 to 23:59 |
 | `--out FOLDER` | no frames | Where to save the frames |
 | `--hours N` | 24 | The time between frames. It doesn't change the ranking |
 | `--width N`, `--height N` | 960, 540 | A frame's size in pixels, up to 8192 |
@@ -54,18 +55,40 @@ prints
 
 A night is one instant, seen from the planet's center with no refraction. Only the sky turns,
 through the 1,440 minutes from 12:00, when the sun is highest, to 11:59.
-- `Time` is the dark minute when the head is highest, the first on a tie, or 00:00 if none is dark.
+- `Time` is the one that `--at` gives. Without that it's the dark minute when the head is highest,
+  the first on a tie, or 00:00 if none is dark.
 - `Altitude` and `Azimuth` say where the head is then. North is 0 and east is 90.
-- `Minutes` counts those that are dark with the head high enough, evening and morning together. A
-  night with none is out of sight. It isn't listed, and its sky and dome frames say so, unless it's
-  lost in the glare.
+- `Minutes` counts those that are dark with the head high enough, evening and morning together.
+- A night whose time isn't one of those minutes is out of sight. It isn't listed, and its sky and
+  dome frames say so, unless it's lost in the glare.
 
 Each frame also gets a dome, such as `dome-0091.ppm`, a square whose side is the smaller of
 `--width` and `--height`. It shows the whole sky at the night's time, with the zenith at the center,
 north at the top and east at the left. Distance from the center is proportional to the angle from
 the zenith. Nothing below the horizon is drawn, but a tail that rises from a hidden head is. From
 540 pixels up, the captions stay clear of the circle. Frame 0000, and a frame between nights, work
-out their own time.
+out their own time, unless `--at` gives it.
+
+### At a time that you set
+    tmp/main examples/neowise.json --at 22:30 --top 3
+
+prints
+
+    Rank  Night  Dust tail  Gas tail  From sun   Time  Altitude  Azimuth  Minutes
+       1     91     53.54°    20.02°    51.42°  22:30    16.44°     298°      157
+       2     90     53.53°    21.25°    49.97°  22:30    17.12°     300°      165
+       3     89     53.20°    22.51°    48.40°  22:30    17.73°     303°      173
+
+    Nights lost within 15° of the sun: 19 of 110
+    Other nights out of sight: 58 of 110
+    Grains: 687525 released = 530302 still tracked + 157223 retired
+
+Every row and every dome is then for 22:30, and so is the horizon that cuts the dust tail. `Minutes`
+still counts over the whole night. Ten more nights are out of sight here, since the comet can be
+seen on them, but not at 22:30.
+
+The time is on the list's clock, so 01:45 comes later in the same night than 22:30. It has two
+digits on each side of the colon, as in 09:30. A scene with no site is refused `--at`, with exit 2.
 
 ## Where a dust tail ends
 Dust thins out and has no tip, so its tail ends where all the dust beyond is too faint to see. That
@@ -139,9 +162,12 @@ Proved, and where each proof stops:
   given. Night N has the angles that were measured N days into the show, from where the planet then
   was. The measuring itself is only tested.
 - From a site, a night is never listed unless, at its time, the sun is `dark_deg` down and the head
-  `lowest_deg` up, with the planet and the comet where they are that night. Its time is the first
-  dark minute with the head at its highest, and its minutes are counted exactly. The geometry that
-  gives a minute's horizon and an altitude, and writing a minute as a clock time, are only tested.
+  `lowest_deg` up, with the planet and the comet where they are that night. Without `--at`, its
+  time is the first dark minute with the head at its highest. Its minutes are counted exactly, over
+  the whole night. The geometry that gives a minute's horizon and an altitude, and writing a minute
+  as a clock time, are only tested.
+- With `--at`, every night in the list has that time, every sky and dome is drawn for it, and as a
+  clock time it's written just as it was typed. Which times are accepted is only tested.
 - Every measurement of the tails, for the list or a caption, is given that same `--glare`, and the
   rule for one grain gives it no light within a glare angle, or on or below the horizon. Applying
   that rule to each grain, and adding up the light into a length, are only tested.
@@ -158,9 +184,9 @@ Proved, and where each proof stops:
   there's a site, each under its own view's name. Frame N is drawn from the moment N times `--hours`
   into the show. Turning those into a file's name and bytes, in the right folder, is only tested.
 - Frames are only saved in a folder that passed the check for old ones. When the scene or the folder
-  is refused, no list is printed and no file or folder is made or changed. The command's only ways
-  to change the disk are to make folders and to save files. Which folders are refused is only
-  tested.
+  is refused, or `--at` is given with no site, no list is printed and no file or folder is made or
+  changed. The command's only ways to change the disk are to make folders and to save files. Which
+  folders are refused is only tested.
 - A scene passes the check against 20,000,000 grains before any grain is followed, and before the
   folder is checked. That the check counts just what the report would is only tested.
 
