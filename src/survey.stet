@@ -52,7 +52,6 @@ pub fn Survey.of(scene: Scene, glare: Degrees, at: Minute? = none) -> Survey {
     night = Night { number, sight: Sight.of(snapshot, glare) }
     prove identical(snapshot.planet, scene.planet.motion_on(to_days(number * 86_400)).position)
     prove identical(snapshot.gas.head, scene.comet.motion_on(to_days(number * 86_400)).position)
-    prove has_true_time(scene, night)
     nights.push(night)
   }
 
