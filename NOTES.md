@@ -4,7 +4,7 @@
 - With `--at`, should the list have a night when the comet can be seen, but not at that time? The
   ticket doesn't say, and rule 10 forbids it. So for now that night is out of sight, however many
   minutes it has: it isn't listed, it counts among the other nights out of sight, and its frames say
-  so. From 52° north, NEOWISE's night 78 is listed at 22:30, but not at 21:30, before it's dark.
+  so. From 52° north, NEOWISE's night 78 is in sight at 22:30, but not at 21:30, before it's dark.
 
 ## Rules that must always hold
 1. The gas tail always points away from the sun.
