@@ -147,52 +147,57 @@ and a few seconds a night, and frames of 8192 by 8192 need 6 GB. NEOWISE takes a
 site adds 6 seconds to the longest show.
 
 ## What's proved and what's tested
-Proved, and where each proof stops:
-- The gas tail is built from the comet's position at that moment and the scene's `gas_tail_au`. It
-  lies on the line from the sun through the head, and no point of it is on the head's sunward side.
-  Working out its length, and painting it there, are only tested.
-- Dust is followed from one lifetime before day 0, and each grain that leaves the nucleus is counted
-  as released. Grains released equal grains still tracked plus grains retired, and a grain is
-  retired only when the scene's lifetime is over. How many leave steadily, and turning days into
-  seconds, are only tested.
-- No grain is tracked, or given a position to draw or measure, before its release.
-- At each outburst's moment, at least its number of grains is released. That the nucleus is given
-  the scene's outbursts, and that two at one moment add up, are only tested.
-- A night is never listed when its measured angle from the sun is within the `--glare` that was
-  given. Night N has the angles that were measured N days into the show, from where the planet then
-  was. The measuring itself is only tested.
-- From a site, a night is never listed unless, at its time, the sun is `dark_deg` down and the head
-  `lowest_deg` up, with the planet and the comet where they are that night. Without `--at`, its
-  time is the first dark minute with the head at its highest. Its minutes are counted exactly, over
-  the whole night. The geometry that gives a minute's horizon and an altitude, and writing a minute
-  as a clock time, are only tested.
-- With `--at`, every night in the list has that time, every sky and dome is drawn for it, and as a
-  clock time it's written just as it was typed. Which times are accepted is only tested.
-- Every measurement of the tails, for the list or a caption, is given that same `--glare`, and the
-  rule for one grain gives it no light within a glare angle, or on or below the horizon. Applying
-  that rule to each grain, and adding up the light into a length, are only tested.
-- The longest measured tail comes first, listed nights that tie are in date order, and none is
-  listed twice. No night that's clear of the glare and in sight is passed over for a worse one, and
-  the list is shorter than `--top` only if there are too few of those. Printing it is only tested.
-- When a frame's comet is measured to be within that same `--glare`, the only verdict that can be
-  written on it is "lost in the glare". One that's out of sight can only have that or "out of
-  sight". The frames are given the same best nights as the list. Looking up a frame's rank, and
-  painting the words and the ring, are only tested.
-- A frame's time is worked out by the same rule as a night's, and the dome's camera and its caption
-  are given that time. Where things then fall on the dome is only tested.
-- A run with `--out` that exits with 0 has saved both views of every frame, and a dome just if
-  there's a site, each under its own view's name. Frame N is drawn from the moment N times `--hours`
-  into the show. Turning those into a file's name and bytes, in the right folder, is only tested.
-- Frames are only saved in a folder that passed the check for old ones. When the scene or the folder
-  is refused, or `--at` is given with no site, no list is printed and no file or folder is made or
-  changed. The command's only ways to change the disk are to make folders and to save files. Which
-  folders are refused is only tested.
-- A scene passes the check against 20,000,000 grains before any grain is followed, and before the
-  folder is checked. That the check counts just what the report would is only tested.
+The proofs cover what's done with an angle or a position once it's worked out. Working those out is
+only tested, and so are printing the list and painting a frame, with its captions.
+
+Angles are compared as they're computed, rounding errors and all. So a comet that's exactly at the
+glare angle may count as clear of it, and two tails that should tie may be ranked either way.
+
+Proved about the comet:
+- The gas tail points straight away from the sun, from where the comet is at that moment.
+- Grains released equal grains still tracked plus grains retired. That counts every grain from one
+  lifetime before day 0, and none is retired before its lifetime is over.
+- No grain is tracked, drawn or measured before its release.
+- An outburst releases at least its number of grains, at its moment. That the scene's outbursts all
+  reach the comet, and that two at one moment add up, are only tested.
+
+Proved about the list:
+- A night is never listed when its angle from the sun is within `--glare`.
+- Night N is measured N days into the show, from where the planet then is.
+- The longest tail comes first, listed nights that tie are in date order, and none is listed twice.
+- No night that's clear of the glare and in sight is passed over for a worse one. The list is
+  shorter than `--top` only if there are too few of those.
+- From a site, a night is never listed unless, at its time, the sun is at least `dark_deg` down and
+  the head at least `lowest_deg` up. Its minutes are counted over the whole night.
+- With `--at`, every listed night is for that time. Which times are accepted, and how far the sky
+  has turned at a clock time such as 22:30, are only tested.
+- A night's best time is the first dark minute with the head at its highest. That the list and the
+  frames use it when there's no `--at` is only tested.
+- A grain in the glare, or on or below the horizon, gives a tail no light. This is proved of the
+  rule for one grain. That each tail is measured by that rule, with your `--glare`, is only tested.
+
+Proved about the frames:
+- Frame N shows the moment N times `--hours` into the show. With `--at`, every sky and dome is
+  worked out for that time of night.
+- A dome's caption never gives a different time from the one that its sky is drawn for.
+- A frame never gives a rank to a comet that's within `--glare` or out of sight. The frames get the
+  same best nights as the list, but that each shows the right rank is only tested.
+- A run with `--out` that exits with 0 has saved both views of every frame, and a dome too if the
+  scene has a site. The files' names and folder are only tested.
+
+Proved about your files:
+- No file is deleted, though a run saves over frames that have the same names as its own.
+- Frames are saved only after the folder passes the check for old ones. Which folders pass is only
+  tested.
+- If the scene or the folder is refused, or `--at` is given with no site, no list is printed and
+  nothing on the disk changes. A run that fails later, while saving, leaves the frames that it saved.
+- A scene is checked against 20,000,000 grains before any is followed. That the check counts them
+  right is only tested.
 
 Only tested:
 - The orbits and the push of sunlight, against small steps of Newton's law.
 - The rate of release, against Kepler's second law, and the grains' sizes and speeds.
+- The gas tail's length, and turning the scene's days into seconds.
 - The angles in the sky, against trigonometry and an almanac's method, and the dust tail's length,
   which one stray grain can't set, and which dust in the glare doesn't change.
 - That a night's frame gives the same lengths as the list, and that a comet has as much dust however
