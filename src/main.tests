@@ -920,3 +920,57 @@ test "--at with no site is refused before the folder is, with no list and no fra
 test "the help gives --at" with scenarios {
   with_tool(() => { expect run_command("--help").stdout.contains("--at HH:MM") })
 }
+
+// A show whose dust is retired at once, so that only the gas makes a tail.
+fn dustless_json(nights: Int, comet: Str, planet: Str) -> Text {
+  """
+    \{
+      "nights": {nights},
+      "comet": \{ {comet} },
+      "planet": \{ {planet} },
+      "dust": \{
+        "smallest_microns": 1, "largest_microns": 1, "grains_per_day": 100, "lifetime_days": 0
+      }
+    }
+    """
+}
+
+// The comet is `ahead` degrees in front of the planet on the same circle. From 180 to 360, that
+// puts it (ahead - 180) / 2 degrees from the sun on every night.
+fn same_circle_json(ahead: F64) -> Text {
+  circle = `"perihelion_au": 1.1, "eccentricity": 0`
+  dustless_json(30, "{circle}, \"perihelion_argument_deg\": {ahead}", circle)
+}
+
+test "a comet that's always exactly at the glare angle loses every night" with scenarios {
+  expected = """
+    No night can be recommended.
+
+    Nights lost within 15° of the sun: 30 of 30
+    Grains: 2479 released = 0 still tracked + 2479 retired
+    """
+  with_tool(() => {
+    write_file("scene.json", same_circle_json(210.0))
+    expect run_command("scene.json") == CommandResult { stdout: expected + "\n" }
+  })
+}
+
+test "exactly at the glare angle, every sky and dome says that it's lost" with scenarios {
+  expected = """
+    No night can be recommended.
+
+    Nights lost within 60° of the sun: 30 of 30
+    Other nights out of sight: 0 of 30
+    Grains: 2479 released = 0 still tracked + 2479 retired
+    """
+  with_tool(() => {
+    write_file("scene.json", with_site(same_circle_json(300.0), `"latitude_deg": 40`))
+    expect run_command("scene.json --glare 60 --out show --hours 240 --width 540")
+      == CommandResult { stdout: expected + "\n" }
+    for frame in 0..=3 {
+      for view in ["sky", "dome"] {
+        expect captions_of(view, frame).top_right == "LOST IN THE GLARE"
+      }
+    }
+  })
+}
