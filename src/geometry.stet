@@ -10,6 +10,10 @@ pub const sun = xyz(0.0, 0.0, 0.0)
 // An angle in the sky.
 pub type Degrees = F64 where 0.0 <= it <= 180.0, "must be 0 to 180"
 
+// An angle that's computed to be no more than this over another is the same to a billionth of a
+// degree. The claims use it to say that the arithmetic's own errors decide nothing.
+pub const rounding_error = 4e-10
+
 // Returns how far apart two points look from `eye`. It's 0 if either is at the eye.
 pub fn degrees_apart(eye: Vector, a: Vector, b: Vector) -> Degrees {
   if a == eye or b == eye { return 0.0 }

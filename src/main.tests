@@ -974,3 +974,22 @@ test "exactly at the glare angle, every sky and dome says that it's lost" with s
     }
   })
 }
+
+type Ahead = F64 where 181.0 <= it <= 359.0
+
+test "any glare angle loses a comet that's just at it, and none that's a millionth outside" (
+  ahead: Ahead,
+) with scenarios {
+  from_sun = (ahead - 180.0) / 2.0
+  with_tool(() => {
+    write_file("scene.json", same_circle_json(ahead))
+    for (glare, lost) in [(from_sun, 30), (from_sun - 1e-6, 0)] {
+      printed = run_command("scene.json --glare {glare} --top 30 --hours 168 {small_frames}").stdout
+      expect listed_nights(printed).size == 30 - lost
+      expect printed.contains("of the sun: {lost} of 30\n")
+      for frame in 0..=4 {
+        expect (captions_of("sky", frame).top_right == "LOST IN THE GLARE") == (lost == 30)
+      }
+    }
+  })
+}

@@ -1,5 +1,5 @@
 // Picks the nights to recommend.
-import ./geometry { Degrees }
+import ./geometry { Degrees, rounding_error }
 import ./survey { Night, Sight }
 
 pub type Count = Int where it >= 1
@@ -13,7 +13,7 @@ pub fn is_out_of_sight(sight: Sight) -> Bool { sight.viewing?.is_in_sight == fal
 // Returns at most `count` nights, the best first. Nights that tie keep their order.
 pub fn best_nights(nights: [Night], glare: Degrees, count: Count) -> List<Night> {
   // A night is never recommended when the comet lies within the glare angle of the sun.
-  claim every night in result { night.sight.to_sun > glare and nights.has(night) }
+  claim every night in result { night.sight.to_sun > glare + rounding_error and nights.has(night) }
 
   // Nor is a night that's out of sight from the site.
   claim every night in result { is_in_sight(night.sight) }

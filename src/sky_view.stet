@@ -3,7 +3,7 @@ import ./calendar { Second, seconds_per_day }
 import ./camera { Camera, Screen }
 import ./canvas { Canvas, rgb, xy }
 import ./captions { caption, faint_ink, verdict_ink, write_title }
-import ./geometry { Degrees, Vector, degrees_apart, sun }
+import ./geometry { Degrees, Vector, degrees_apart, rounding_error, sun }
 import ./ranking { is_in_glare, is_in_sight, is_out_of_sight }
 import ./scene { Scene }
 import ./simulation { Snapshot, dust_landmark }
@@ -34,7 +34,7 @@ pub fn SkyView.new(nights: [Night], take best: List<Night>, glare: Degrees, seed
 pub fn SkyView.draw(self, scene: Scene, screen: Screen, snapshot: Snapshot) -> Canvas {
   // The verdict is about the comet that's in this picture.
   claim before caption(_, corner, text, _) {
-    if corner == :top_right and degrees_apart(snapshot.planet, snapshot.gas.head, sun) <= @glare {
+    if corner == :top_right and degrees_apart(snapshot.planet, snapshot.gas.head, sun) <= @glare + rounding_error {
       text == "lost in the glare"
     }
   }
@@ -66,7 +66,7 @@ pub fn tail_lengths(sight: Sight) -> Text {
 
 pub fn SkyView.verdict(self, time: Second, sight: Sight) -> Text {
   // A frame never recommends a comet that it shows within the glare angle.
-  claim if sight.to_sun <= @glare { result == "lost in the glare" }
+  claim if sight.to_sun <= @glare + rounding_error { result == "lost in the glare" }
 
   // Nor does it recommend one that's out of sight.
   claim if sight.to_sun > @glare and not is_in_sight(sight) { result == "out of sight" }
