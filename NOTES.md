@@ -10,7 +10,7 @@
 1. The gas tail always points away from the sun.
 2. Grains released equal grains still tracked plus grains retired, counting those from before day 0.
 3. No grain appears before its release, even if that was before day 0.
-4. A night is never recommended when the comet lies within my glare angle of the sun.
+4. A night at my glare angle, or nearer the sun, is never recommended.
 5. The longest tail comes first, and no night that's clear of the glare, and in sight from my site
    at its time if I have one, is passed over for a worse one.
 6. Grains come faster near the sun, and sunlight pushes the small ones farther out.
@@ -34,7 +34,8 @@
   as dark, and two minutes that mirror each other tie.
 - A head that's straight overhead has azimuth 0. When the sun is straight over a pole it's equally
   high all day, and which way the sky faces at 12:00 is arbitrary.
-- The glare angle is measured from the sun's center to the comet's head, or to a grain.
+- The glare angle is measured from the sun's center to the comet's head, or to a grain. Either
+  is at that angle if it's within half a billionth of a degree of it.
 - Dust that's clear of the glare counts even if the glare lies between it and the head.
 - The longer of its two tails ranks a night. Nights whose tails tie are listed earliest first.
 - Each doubling of the radius gets as many grains as any other. Small grains leave faster, in any

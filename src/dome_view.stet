@@ -3,7 +3,7 @@ import ./calendar { clock_time }
 import ./camera { Camera, Screen }
 import ./canvas { Canvas }
 import ./captions { dome_caption, mark_compass, verdict_ink, write_dome_title }
-import ./geometry { degrees_apart, rounding_error, sun }
+import ./geometry { degrees_apart, is_within_glare, sun }
 import ./scene { Scene }
 import ./simulation { Snapshot }
 import ./sky_view { SkyView, night_sky, tail_lengths }
@@ -19,7 +19,7 @@ pub fn draw(sky: SkyView, scene: Scene, screen: Screen, snapshot: Snapshot) -> C
   // The verdict is about the comet that's in this picture.
   claim before dome_caption(_, corner, text, _) {
     if corner == :top_right {
-      if degrees_apart(snapshot.planet, snapshot.gas.head, sun) <= sky.glare + rounding_error {
+      if is_within_glare(degrees_apart(snapshot.planet, snapshot.gas.head, sun), sky.glare) {
         text == "lost in the glare"
       } else if snapshot.viewing?.is_in_sight == false {
         text == "out of sight"

@@ -1,11 +1,11 @@
 // Picks the nights to recommend.
-import ./geometry { Degrees, rounding_error }
+import ./geometry { Degrees, is_within_glare, rounding_error }
 import ./survey { Night, Sight }
 
 pub type Count = Int where it >= 1
 
 // A comet that's exactly at the glare angle counts as within it.
-pub fn is_in_glare(sight: Sight, glare: Degrees) -> Bool { sight.to_sun <= glare }
+pub fn is_in_glare(sight: Sight, glare: Degrees) -> Bool { is_within_glare(sight.to_sun, glare) }
 
 // At the night's time it isn't dark, or the head is too low. Without a site, that never happens.
 pub fn is_out_of_sight(sight: Sight) -> Bool { sight.viewing?.is_in_sight == false }
@@ -13,21 +13,25 @@ pub fn is_out_of_sight(sight: Sight) -> Bool { sight.viewing?.is_in_sight == fal
 // Returns at most `count` nights, the best first. Nights that tie keep their order.
 pub fn best_nights(nights: [Night], glare: Degrees, count: Count) -> List<Night> {
   // A night is never recommended when the comet lies within the glare angle of the sun.
-  claim every night in result { night.sight.to_sun > glare + rounding_error and nights.has(night) }
+  claim every night in result {
+    night.sight.to_sun > glare + rounding_error and nights.has(night)
+  }
 
   // Nor is a night that's out of sight from the site.
   claim every night in result { is_in_sight(night.sight) }
 
   // Nothing else cuts the list short.
-  claim result.size
-    == min(count, nights.count(night => night.sight.to_sun > glare and is_in_sight(night.sight)))
+  claim result.size == min(
+    count,
+    nights.count(night => not is_in_glare(night.sight, glare) and is_in_sight(night.sight)),
+  )
 
   // The longest tail comes first.
   claim every place in 1..result.size { is_as_long(result[place - 1].sight, result[place].sight) }
 
   // No night that's clear of the glare and in sight is passed over for a worse one.
   claim every night in nights {
-    if night.sight.to_sun > glare and is_in_sight(night.sight) and not result.has(night) {
+    if not is_in_glare(night.sight, glare) and is_in_sight(night.sight) and not result.has(night) {
       every chosen in result { is_as_long(chosen.sight, night.sight) }
     }
   }
@@ -47,7 +51,7 @@ pub fn best_nights(nights: [Night], glare: Degrees, count: Count) -> List<Night>
     nights.filter(night => not is_in_glare(night.sight, glare) and not is_out_of_sight(night.sight))
   clear.sort_by(night => -night.sight.longer_tail())
   prove every night in nights {
-    if night.sight.to_sun > glare and is_in_sight(night.sight) { clear.has(night) }
+    if not is_in_glare(night.sight, glare) and is_in_sight(night.sight) { clear.has(night) }
   }
 
   prove every lower in 0..clear.size {

@@ -34,7 +34,8 @@ pub fn SkyView.new(nights: [Night], take best: List<Night>, glare: Degrees, seed
 pub fn SkyView.draw(self, scene: Scene, screen: Screen, snapshot: Snapshot) -> Canvas {
   // The verdict is about the comet that's in this picture.
   claim before caption(_, corner, text, _) {
-    if corner == :top_right and degrees_apart(snapshot.planet, snapshot.gas.head, sun) <= @glare + rounding_error {
+    if corner == :top_right
+        and degrees_apart(snapshot.planet, snapshot.gas.head, sun) <= @glare + rounding_error {
       text == "lost in the glare"
     }
   }
@@ -69,7 +70,7 @@ pub fn SkyView.verdict(self, time: Second, sight: Sight) -> Text {
   claim if sight.to_sun <= @glare + rounding_error { result == "lost in the glare" }
 
   // Nor does it recommend one that's out of sight.
-  claim if sight.to_sun > @glare and not is_in_sight(sight) { result == "out of sight" }
+  claim if not is_in_glare(sight, @glare) and not is_in_sight(sight) { result == "out of sight" }
 
   if is_in_glare(sight, @glare) { return "lost in the glare" }
   if is_out_of_sight(sight) { return "out of sight" }

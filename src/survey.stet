@@ -2,7 +2,7 @@
 import parallel
 import ./calendar { Minute, seconds_per_day, to_days }
 import ./cloud { Speck }
-import ./geometry { Degrees, degrees_apart, rounding_error, sun }
+import ./geometry { Degrees, degrees_apart, is_within_glare, rounding_error, sun }
 import ./nucleus { Nucleus }
 import ./scene { NightNumber, Scene }
 import ./simulation { Simulation, Snapshot }
@@ -116,14 +116,16 @@ fn dust_tail_degrees(snapshot: Snapshot, glare: Degrees) -> Degrees {
 // Dust that's twice as far from the head covers four times the area, and counts a quarter as much.
 fn seen_brightness(speck: Speck, snapshot: Snapshot, glare: Degrees) -> F64 {
   // A grain at the glare angle from the sun, or nearer, gives a tail no light.
-  claim if degrees_apart(snapshot.planet, speck.position, sun) <= glare + rounding_error { result == 0.0 }
+  claim if degrees_apart(snapshot.planet, speck.position, sun) <= glare + rounding_error {
+    result == 0.0
+  }
 
   // Nor does one that's on or below the horizon at the night's time.
   claim if snapshot.viewing is some(viewing) and viewing.horizon.altitude(speck.position) <= 0.0 {
     result == 0.0
   }
 
-  if degrees_apart(snapshot.planet, speck.position, sun) <= glare { return 0.0 }
+  if is_within_glare(degrees_apart(snapshot.planet, speck.position, sun), glare) { return 0.0 }
   if snapshot.viewing is some(viewing) and not viewing.horizon.is_risen(speck.position) {
     return 0.0
   }
