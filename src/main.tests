@@ -993,3 +993,75 @@ test "any glare angle loses a comet that's just at it, and none that's a million
     }
   })
 }
+
+// The comet passes perihelion in line with the planet on day `middle`, so the show is symmetric
+// about that day. `turn` only turns the whole scene.
+fn symmetric_json(middle: F64, tilt: Int = 40, turn: Int = 30) -> Text {
+  day = "\"perihelion_day\": {middle}"
+  plane = "\"inclination_deg\": {tilt}, \"ascending_node_deg\": {turn}"
+  dustless_json(
+    40,
+    "\"perihelion_au\": 0.5, \"eccentricity\": 1, {plane}, {day}",
+    "\"perihelion_au\": 1, \"eccentricity\": 0, \"perihelion_argument_deg\": {turn}, {day}",
+  )
+}
+
+test "nights that mirror each other tie, and the earlier comes first" with scenarios {
+  expected = """
+    Rank  Night  Dust tail  Gas tail  From sun
+       1     15      0.00°    47.79°    15.56°
+       2     25      0.00°    47.79°    15.56°
+       3     14      0.00°    47.09°    18.35°
+       4     26      0.00°    47.09°    18.35°
+       5     13      0.00°    45.73°    20.99°
+       6     27      0.00°    45.73°    20.99°
+       7     12      0.00°    44.02°    23.48°
+       8     28      0.00°    44.02°    23.48°
+       9     11      0.00°    42.13°    25.82°
+      10     29      0.00°    42.13°    25.82°
+
+    Nights lost within 15° of the sun: 9 of 40
+    Grains: 12766 released = 0 still tracked + 12766 retired
+    """
+  with_tool(() => {
+    write_file("scene.json", symmetric_json(20.0))
+    expect run_command("scene.json") == CommandResult { stdout: expected + "\n" }
+  })
+}
+
+test "a millionth of a degree outside the glare is clear, and nights that are all alike tie"
+    with scenarios {
+  expected = """
+    Rank  Night  Dust tail  Gas tail  From sun
+       1      1      0.00°     1.43°    15.00°
+       2      2      0.00°     1.43°    15.00°
+       3      3      0.00°     1.43°    15.00°
+       4      4      0.00°     1.43°    15.00°
+       5      5      0.00°     1.43°    15.00°
+
+    Nights lost within 14.999999° of the sun: 0 of 30
+    Grains: 2479 released = 0 still tracked + 2479 retired
+    """
+  with_tool(() => {
+    write_file("scene.json", same_circle_json(210.0))
+    expect run_command("scene.json --glare 14.999999 --top 5")
+      == CommandResult { stdout: expected + "\n" }
+  })
+}
+
+test "a tail that's longer by millionths of a degree still wins" with scenarios {
+  expected = """
+    Rank  Night  Dust tail  Gas tail  From sun
+       1     25      0.00°    47.79°    15.56°
+       2     15      0.00°    47.79°    15.57°
+       3     26      0.00°    47.09°    18.35°
+       4     14      0.00°    47.09°    18.35°
+
+    Nights lost within 15° of the sun: 9 of 40
+    Grains: 12766 released = 0 still tracked + 12766 retired
+    """
+  with_tool(() => {
+    write_file("scene.json", symmetric_json(20.00001))
+    expect run_command("scene.json --top 4") == CommandResult { stdout: expected + "\n" }
+  })
+}
