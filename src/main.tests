@@ -1065,3 +1065,18 @@ test "a tail that's longer by millionths of a degree still wins" with scenarios 
     expect run_command("scene.json --top 4") == CommandResult { stdout: expected + "\n" }
   })
 }
+
+type Tilt = Int where 0 <= it <= 180
+type Turn = Int where -360 <= it <= 360
+
+test "however a symmetric show lies, each night is listed just before its mirror image" (
+  tilt: Tilt,
+  turn: Turn,
+) with scenarios {
+  with_tool(() => {
+    write_file("scene.json", symmetric_json(20.5, tilt, turn))
+    nights = listed_nights(run_command("scene.json --glare 0 --top 40").stdout)
+    expect nights.size == 40
+    for pair in nights.chunks(2) { expect pair[0] <= 20 and pair[0] + pair[1] == 41 }
+  })
+}

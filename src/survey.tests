@@ -3,6 +3,7 @@ import ./gas { GasTail }
 import ./geometry { Vector, xyz }
 import ./nucleus { Dust }
 import ./orbit { Orbit }
+import ./ranking { best_nights }
 import ./samples { light_lantern, snapshot_on }
 import ./site { Site }
 
@@ -239,4 +240,41 @@ test "dust on the horizon lends a tail no light, but dust that's lower than lowe
 
   snapshot = Snapshot { time: 0, planet, gas, dust, daily_light: 10.0, viewing }
   expect Sight.of(snapshot, 0.0).dust_tail.is_near(length, 0.001)
+}
+
+type Turn = Int where -360 <= it <= 360
+type Tilt = Int where 0 <= it <= 180
+
+// Turning the whole scene changes nothing that the planet sees, but it changes every rounding.
+test "a night ties with the same night turned, and loses to one with a millionth more tail" (
+  turn: Turn,
+  tilt: Tilt,
+  is_dusty: Bool,
+) {
+  nights = [
+    Night { number: 1, sight: turned_sight(0, 0, 30.0, is_dusty) },
+    Night { number: 2, sight: turned_sight(turn, tilt, 30.0, is_dusty) },
+    Night { number: 3, sight: turned_sight(0, 0, 30.0, is_dusty) },
+    Night { number: 4, sight: turned_sight(turn, tilt, 30.000001, is_dusty) },
+  ]
+
+  expect best_nights(nights, 0.0, 4).map(night => Int(night.number)) == [4, 1, 2, 3]
+}
+
+// The longer tail, of dust or of gas, is seen square on and is `degrees` long.
+fn turned_sight(turn: Turn, tilt: Tilt, degrees: F64, is_dusty: Bool) -> Sight {
+  (x, y) = turned(1.0, 0.0, F64(turn))
+  (level, z) = turned(1.0, 0.0, F64(tilt))
+  head = xyz(x * level, y * level, z)
+  length = degrees.to_radians().tan()
+  end = Speck { position: head * (1.0 + length), light: 99.0, radius_microns: 1.0 }
+  snapshot = Snapshot {
+    time: 0,
+    planet: head + xyz(-y, x, 0.0),
+    gas: GasTail(head, if is_dusty { 0.001 } else { length }),
+    dust: if is_dusty { List.filled(8, end) } else { [] },
+    daily_light: 1.0,
+  }
+
+  Sight.of(snapshot, 0.0)
 }
