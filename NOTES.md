@@ -12,7 +12,8 @@
 3. No grain appears before its release, even if that was before day 0.
 4. A night at my glare angle, or nearer the sun, is never recommended.
 5. The longest tail comes first, and no night that's clear of the glare, and in sight from my site
-   at its time if I have one, is passed over for a worse one.
+   at its time if I have one, is passed over for a worse one. Nights that tie are listed earliest
+   first.
 6. Grains come faster near the sun, and sunlight pushes the small ones farther out.
 7. A frame shows the view and the time that its name gives, and agrees with the printed list about
    the glare angle, the ranks and the tails' lengths.
@@ -30,14 +31,14 @@
 - The sun is ours, and a day is 24 hours on any planet.
 - A night is one instant, seen from the planet's center. There's no moon or weather, and no horizon
   without a site.
-- Altitudes are compared to a billionth of a degree. So a sun that's exactly `dark_deg` down counts
-  as dark, and two minutes that mirror each other tie.
+- Altitudes and tails are compared to a billionth of a degree. So a sun that's exactly `dark_deg`
+  down counts as dark, and two minutes or two nights that mirror each other tie.
 - A head that's straight overhead has azimuth 0. When the sun is straight over a pole it's equally
   high all day, and which way the sky faces at 12:00 is arbitrary.
 - The glare angle is measured from the sun's center to the comet's head, or to a grain. Either
   is at that angle if it's within half a billionth of a degree of it.
 - Dust that's clear of the glare counts even if the glare lies between it and the head.
-- The longer of its two tails ranks a night. Nights whose tails tie are listed earliest first.
+- The longer of its two tails ranks a night.
 - Each doubling of the radius gets as many grains as any other. Small grains leave faster, in any
   direction, and all leave faster near the sun.
 - An outburst's day is rounded up to a whole second, which must still be before the last night.

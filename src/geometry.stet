@@ -10,6 +10,11 @@ pub const sun = xyz(0.0, 0.0, 0.0)
 // An angle in the sky.
 pub type Degrees = F64 where 0.0 <= it <= 180.0, "must be 0 to 180"
 
+// Altitudes and tails are rounded this finely, so that the arithmetic's own errors don't settle a
+// tie. Ties are common: at the equator the sun is exactly on the horizon at 18:00 every day, and a
+// symmetric show has its nights in pairs.
+pub fn to_billionths(degrees: F64) -> F64 { (degrees * 1e9).round() / 1e9 }
+
 // An angle that's computed to be no more than this over another is the same to a billionth of a
 // degree. The claims use it to say that the arithmetic's own errors decide nothing.
 pub const rounding_error = 4e-10

@@ -1,5 +1,5 @@
 // Where things stand in the sky, for someone on the planet.
-import ./geometry { Vector }
+import ./geometry { Vector, to_billionths }
 
 // In whole degrees. North is 0, and east is 90.
 pub type Azimuth = Int where 0 <= it < 360
@@ -9,15 +9,10 @@ pub data Horizon { eye: Vector, up: Vector, north: Vector }
 
 pub fn Horizon.east(self) -> Vector { @north.cross(@up) }
 
-// Altitudes are rounded this finely, so that the arithmetic's own errors don't settle a tie. Ties
-// are common: at the equator, the sun is exactly on the horizon at 18:00 every day.
-const steps_per_degree = 1e9
-
 // Returns the degrees above the horizon. A point that's at the eye counts as on it.
 pub fn Horizon.altitude(self, point: Vector) -> F64 {
   offset = point - @eye
-  degrees = offset.dot(@up).atan2(offset.cross(@up).length()).to_degrees()
-  (degrees * steps_per_degree).round() / steps_per_degree
+  to_billionths(offset.dot(@up).atan2(offset.cross(@up).length()).to_degrees())
 }
 
 pub fn Horizon.is_risen(self, point: Vector) -> Bool { @altitude(point) > 0.0 }

@@ -2,7 +2,7 @@
 import parallel
 import ./calendar { Minute, seconds_per_day, to_days }
 import ./cloud { Speck }
-import ./geometry { Degrees, degrees_apart, is_within_glare, rounding_error, sun }
+import ./geometry { Degrees, degrees_apart, is_within_glare, rounding_error, sun, to_billionths }
 import ./nucleus { Nucleus }
 import ./scene { NightNumber, Scene }
 import ./simulation { Simulation, Snapshot }
@@ -80,8 +80,8 @@ pub fn Sight.of(snapshot: Snapshot, glare: Degrees) -> Sight {
 
   Sight {
     to_sun: degrees_apart(snapshot.planet, snapshot.comet(), sun),
-    dust_tail: dust_tail_degrees(snapshot, glare),
-    gas_tail: degrees_apart(snapshot.planet, snapshot.comet(), snapshot.gas.tip()),
+    dust_tail: to_billionths(dust_tail_degrees(snapshot, glare)),
+    gas_tail: to_billionths(degrees_apart(snapshot.planet, snapshot.comet(), snapshot.gas.tip())),
     viewing: snapshot.viewing,
   }
 }
