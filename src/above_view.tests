@@ -1,5 +1,6 @@
 import ./pictures { Picture }
-import ./samples { expect_tails, light_at, light_lantern, snapshot_on }
+import ./samples { expect_tails, light_at, light_lantern, snapshot_on, sungrazer }
+import ./simulation { Simulation }
 
 test "the sun, the planet and the comet are always in the picture" {
   screen = each(Screen { width: 480, height: 270 }, Screen { width: 270, height: 300 })
@@ -44,4 +45,14 @@ test "each orbit is drawn through where its body has been" {
   expect light_at(canvas, camera, behind) is some(on)
     and light_at(canvas, camera, behind * 0.8) is some(off)
     and on.y > 10.0 * off.y
+}
+
+test "after a close pass by the sun, the width changes by at most a tenth each night" {
+  scene = sungrazer(5.0 + F64(each(0..=10)) / 10.0)
+  var simulation = Simulation(scene), scales = List<F64>()
+  for night in 10..=30 {
+    scales.push(aim(scene, half_size, simulation.advance(night * 86_400)).scale)
+  }
+
+  for i in 1..scales.size { expect (scales[i - 1] / scales[i]).is_near(1.0, 0.1) }
 }

@@ -1,7 +1,7 @@
 // These tests run the real main on a simulated machine.
 import server/scenarios { CommandResult, read_file, read_file_bytes, run_command, write_file }
 import ./pictures { Captions, Picture }
-import ./samples { light_lantern, light_lantern_json }
+import ./samples { light_lantern, light_lantern_json, sungrazer_json }
 
 fn with_tool(steps: fn()) {
   scenarios.run(main, autostart: false, () => {
@@ -1078,5 +1078,29 @@ test "however a symmetric show lies, each night is listed just before its mirror
     nights = listed_nights(run_command("scene.json --glare 0 --top 40").stdout)
     expect nights.size == 40
     for pair in nights.chunks(2) { expect pair[0] <= 20 and pair[0] + pair[1] == 41 }
+  })
+}
+
+fn au_across(frame: Int) -> F64 {
+  captions_of("above", frame).bottom_right.strip_suffix(" AU ACROSS")?.to_float()
+    else panic("a map gives its width")
+}
+
+test "after a close pass by the sun, the saved frames from above zoom steadily" with scenarios {
+  set_time_limit(120s)
+  expected = """
+    Rank  Night  Dust tail  Gas tail  From sun
+       1     12    175.46°    26.89°    23.18°
+
+    Nights lost within 15° of the sun: 8 of 30
+    Grains: 13886 released = 13815 still tracked + 71 retired
+    """
+  with_tool(() => {
+    write_file("scene.json", sungrazer_json)
+    expect run_command("scene.json --top 1 --out show --width 480 --height 270")
+      == CommandResult { stdout: expected + "\n" }
+    for night in 10..30 {
+      expect au_across(night + 1).is_near(au_across(night), au_across(night) / 10.0)
+    }
   })
 }

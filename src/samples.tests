@@ -3,6 +3,7 @@ import json
 import ./camera { Camera }
 import ./canvas { Canvas, Light }
 import ./geometry { Vector }
+import ./orbit { Orbit }
 import ./scene { Scene }
 import ./simulation { Simulation, Snapshot }
 
@@ -15,6 +16,21 @@ pub fn light_lantern_json() -> Text {
 
 // Scene.parse would count its grains again at every call.
 pub fn light_lantern() -> Scene { json.decode_strict<Scene>(light_lantern_json()) }
+
+// A comet that passes as near the sun as Ikeya-Seki did.
+pub const sungrazer_json = `
+  {
+    "nights": 30,
+    "comet": { "perihelion_au": 0.0078, "eccentricity": 1, "perihelion_day": 5 },
+    "planet": { "perihelion_au": 1, "eccentricity": 0, "perihelion_argument_deg": 90 },
+    "dust": { "smallest_microns": 0.6, "largest_microns": 30, "grains_per_day": 5 }
+  }
+  `
+
+pub fn sungrazer(perihelion_day: F64) -> Scene {
+  scene = json.decode_strict<Scene>(sungrazer_json)
+  Scene { ..scene, comet: Orbit { ..scene.comet, perihelion_day } }
+}
 
 pub fn snapshot_on(night: Int, scene: Scene = light_lantern()) -> Snapshot {
   var simulation = Simulation(scene)

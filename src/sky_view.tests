@@ -1,9 +1,11 @@
+import ./canvas { Point }
 import ./cloud { Speck }
 import ./gas { GasTail }
 import ./geometry { xyz }
 import ./pictures { Picture }
 import ./ranking { best_nights }
-import ./samples { expect_tails, light_at, light_lantern, snapshot_on }
+import ./samples { expect_tails, light_at, light_lantern, snapshot_on, sungrazer }
+import ./simulation { Simulation }
 import ./site { Site }
 import ./survey { Survey }
 
@@ -184,5 +186,20 @@ test "a site changes only the captions, and no horizon is drawn" {
   sited = view.draw(scene, screen, snapshot_on(70, scene))
   for y in 17..screen.height - 17 {
     for x in 0..screen.width { expect sited.at(x, y) == plain.at(x, y) }
+  }
+}
+
+test "after a close pass by the sun, the head moves at most a twentieth of the width each night" {
+  scene = sungrazer(5.0 + F64(each(0..=10)) / 10.0)
+  view = view_of(scene)
+  var simulation = Simulation(scene), heads = List<Point>()
+  for night in 10..=30 {
+    snapshot = simulation.advance(night * 86_400)
+    head = view.aim(scene, screen, snapshot).project(snapshot.comet()) else panic("it's in view")
+    heads.push(head.at)
+  }
+
+  for i in 1..heads.size {
+    expect (heads[i] - heads[i - 1]).length() <= F64(screen.width) / 20.0
   }
 }
