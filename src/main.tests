@@ -1104,3 +1104,35 @@ test "after a close pass by the sun, the saved frames from above zoom steadily" 
     }
   })
 }
+
+test "long-lived dust leaves the view from above at most twice as wide as with none"
+    with scenarios {
+  set_time_limit(120s)
+  expected = """
+    Rank  Night  Dust tail  Gas tail  From sun
+       1     71     73.61°    31.46°    34.41°
+
+    Nights lost within 15° of the sun: 7 of 71
+    Grains: 27115 released = 27112 still tracked + 3 retired
+    """
+  scene = `
+    {
+      "name": "Comet Lantern",
+      "nights": 71,
+      "comet": {
+        "perihelion_au": 0.4, "eccentricity": 0.995, "inclination_deg": 35,
+        "ascending_node_deg": 30, "perihelion_argument_deg": 5, "perihelion_day": 55
+      },
+      "planet": { "perihelion_au": 0.983, "eccentricity": 0.017 },
+      "dust": {
+        "smallest_microns": 0.6, "largest_microns": 30, "grains_per_day": 100, "lifetime_days": 10000
+      }
+    }
+    `
+  with_tool(() => {
+    write_file("scene.json", scene)
+    expect run_command("scene.json --top 1 --out show --hours 1704 --width 480 --height 270")
+      == CommandResult { stdout: expected + "\n" }
+    expect au_across(1) <= 4.8
+  })
+}
