@@ -9,6 +9,13 @@ import ./simulation { Snapshot, dust_landmark }
 import ./tails { paint_comet }
 
 pub fn draw(scene: Scene, screen: Screen, snapshot: Snapshot) -> Canvas {
+  // The zoom and the aim are just as they would be with no dust.
+  claim before paint_comet(_, used, _) {
+    every other: Scene {
+      identical(used, aim(other, screen, Snapshot { ..snapshot, dust: [] }))
+    }
+  }
+
   camera = aim(scene, screen, snapshot)
   unit = screen.unit()
   var canvas = Canvas(screen.width, screen.height)

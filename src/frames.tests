@@ -1,5 +1,7 @@
+import ./canvas { Light }
+import ./cloud { Speck }
 import ./gas
-import ./geometry { Degrees }
+import ./geometry { Degrees, xyz }
 import ./nucleus { Dust, Outburst }
 import ./orbit { Orbit }
 import ./pictures { Picture }
@@ -87,4 +89,39 @@ test "whatever the comet's name, both views say which night it is, beside the wh
     // With no verdict, the title may reach this corner, as it does from above.
     expect (sky.top_left, sky.top_right) == (above.top_left, above.top_right)
   }
+}
+
+type Field = F64 where 1.0 <= it <= 160.0
+
+// The grains give no light, so they could only change a picture by moving its camera.
+test "whatever the dust, both views are zoomed and aimed as they are with lifetime_days 0" (
+  comet: Orbit,
+  planet: Orbit,
+  dust: Dust,
+  grains: List<(i8, i8, i8)>,
+  field: Field,
+) {
+  dusty = Scene { nights: 1, comet, planet, dust }
+  bare = Scene { ..dusty, dust: Dust { ..dust, grains_per_day: 1, lifetime_days: 0.0 } }
+  empty = snapshot_on(0, bare)
+  dark = Snapshot {
+    ..empty,
+    dust: grains.map(((x, y, z)) => {
+      Speck { position: xyz(F64(x), F64(y), F64(z) + 0.5), light: 0.0, radius_microns: 1.0 }
+    }),
+  }
+
+  sight = Sight { to_sun: 0.0, dust_tail: 0.0, gas_tail: field / 1.5 }
+  sky = SkyView([Night { number: 1, sight }], [], 15.0, 1)
+  screen = Screen { width: 30, height: 60 }
+  expect middle_of(above_view.draw(dusty, screen, dark))
+    == middle_of(above_view.draw(bare, screen, empty))
+  expect middle_of(sky.draw(dusty, screen, dark)) == middle_of(sky.draw(bare, screen, empty))
+}
+
+// Returns the pixels between the captions.
+fn middle_of(canvas: Canvas) -> List<Light> {
+  List.filled_by(canvas.width * (canvas.height - 34), at => {
+    canvas.at(at % canvas.width, 17 + at / canvas.width)
+  })
 }

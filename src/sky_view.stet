@@ -46,6 +46,13 @@ pub fn SkyView.draw(self, scene: Scene, screen: Screen, snapshot: Snapshot) -> C
     }
   }
 
+  // The aim is just as it would be with no dust.
+  claim before paint_comet(_, used, _) {
+    every other: Scene {
+      identical(used, @aim(other, screen, Snapshot { ..snapshot, dust: [] }))
+    }
+  }
+
   camera = @aim(scene, screen, snapshot)
   var canvas = Canvas(screen.width, screen.height)
   @paint_sunlight(edit canvas, camera, snapshot.planet)
