@@ -1,5 +1,7 @@
 import ./pictures { Picture }
-import ./samples { expect_tails, light_at, light_lantern, snapshot_on, sungrazer }
+import ./samples {
+  expect_tails, grains_cut_off, light_at, light_lantern, light_neowise, snapshot_on, sungrazer,
+}
 import ./simulation { Simulation }
 
 test "the sun, the planet and the comet are always in the picture" {
@@ -55,4 +57,17 @@ test "after a close pass by the sun, the width changes by at most a tenth each n
   }
 
   for i in 1..scales.size { expect (scales[i - 1] / scales[i]).is_near(1.0, 0.1) }
+}
+
+test "on the examples' ten best nights, hardly a grain is outside the picture" {
+  (scene, first_night, most_cut_off) = each(
+    (light_lantern(), 68, [0, 0, 0, 0, 0, 0, 0, 0, 0, 0]),
+    (light_neowise(), 86, [12, 12, 12, 14, 14, 11, 10, 7, 5, 4]),
+  )
+
+  var simulation = Simulation(scene)
+  for index, most in most_cut_off {
+    snapshot = simulation.advance((first_night + index) * 86_400)
+    expect grains_cut_off(aim(scene, half_size, snapshot), snapshot) <= most
+  }
 }

@@ -3,6 +3,7 @@ import json
 import ./camera { Camera }
 import ./canvas { Canvas, Light }
 import ./geometry { Vector }
+import ./nucleus { Dust }
 import ./orbit { Orbit }
 import ./scene { Scene }
 import ./simulation { Simulation, Snapshot }
@@ -16,6 +17,14 @@ pub fn light_lantern_json() -> Text {
 
 // Scene.parse would count its grains again at every call.
 pub fn light_lantern() -> Scene { json.decode_strict<Scene>(light_lantern_json()) }
+
+const neowise_json: Str = embed "../examples/neowise.json"
+
+// The other example, also with a hundredth of its grains.
+pub fn light_neowise() -> Scene {
+  scene = json.decode_strict<Scene>(neowise_json)
+  Scene { ..scene, dust: Dust { ..scene.dust, grains_per_day: 20 } }
+}
 
 // A comet that passes as near the sun as Ikeya-Seki did.
 pub const sungrazer_json = `
@@ -44,6 +53,18 @@ pub fn light_at(canvas: Canvas, camera: Camera, point: Vector) -> Light? {
     try at.x.round().to_int(0, canvas.width - 1),
     try at.y.round().to_int(0, canvas.height - 1),
   )
+}
+
+// Counts the grains that fall outside the camera's picture. The gas tail must be inside it.
+pub fn grains_cut_off(camera: Camera, snapshot: Snapshot) -> Int {
+  expect is_shown(camera, snapshot.comet()) and is_shown(camera, snapshot.gas.tip())
+  snapshot.dust.count(speck => not is_shown(camera, speck.position))
+}
+
+pub fn is_shown(camera: Camera, point: Vector) -> Bool {
+  camera.project(point) is some(spot)
+    and -0.5 <= spot.at.x <= F64(camera.screen.width) - 0.5
+    and -0.5 <= spot.at.y <= F64(camera.screen.height) - 0.5
 }
 
 // `dustless` is the same picture as `whole`, drawn without the snapshot's dust.

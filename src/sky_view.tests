@@ -4,7 +4,9 @@ import ./gas { GasTail }
 import ./geometry { xyz }
 import ./pictures { Picture }
 import ./ranking { best_nights }
-import ./samples { expect_tails, light_at, light_lantern, snapshot_on, sungrazer }
+import ./samples {
+  expect_tails, grains_cut_off, light_at, light_lantern, light_neowise, snapshot_on, sungrazer,
+}
 import ./simulation { Simulation }
 import ./site { Site }
 import ./survey { Survey }
@@ -201,5 +203,19 @@ test "after a close pass by the sun, the head moves at most a twentieth of the w
 
   for i in 1..heads.size {
     expect (heads[i] - heads[i - 1]).length() <= F64(screen.width) / 20.0
+  }
+}
+
+test "on the examples' ten best nights, most of the dust is in the picture" {
+  (scene, first_night, most_cut_off) = each(
+    (light_lantern(), 68, [17, 26, 40, 44, 47, 50, 55, 55, 77, 102]),
+    (light_neowise(), 86, [1, 11, 30, 116, 230, 315, 389, 440, 483, 499]),
+  )
+
+  view = view_of(scene)
+  var simulation = Simulation(scene)
+  for index, most in most_cut_off {
+    snapshot = simulation.advance((first_night + index) * 86_400)
+    expect grains_cut_off(view.aim(scene, screen, snapshot), snapshot) <= most
   }
 }
