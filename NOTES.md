@@ -48,8 +48,10 @@
 - The gas tail isn't made of grains, and outbursts don't change it. It's twice `gas_tail_au` long at
   the sun, and shrinks with distance.
 - A tail's length is the angle from the head to its end, and not the length of its curve.
-- The view from above zooms to keep the sun, the planet and the comet in the picture. The view from
-  the planet has north up and one field of view for the whole show, which suits the best night.
+- The view from above zooms to keep the sun, the planet, the head and the gas tail in the picture.
+  Dust has no say in that, and may run off it.
+- The view from the planet has north up and one field of view for the whole show, which suits the
+  best night.
 - Frames are numbered from 0000, which is day 0. Past 9999 they get more digits, so their names no
   longer sort in order.
 - A link that's named like a frame counts as one, wherever it leads. A folder with such a name

@@ -5,18 +5,16 @@ import ./captions { caption, faint_ink, label, write_title }
 import ./geometry { Vector, sun }
 import ./orbit { Orbit }
 import ./scene { Scene }
-import ./simulation { Snapshot, dust_landmark }
+import ./simulation { Snapshot }
 import ./tails { paint_comet }
 
 pub fn draw(scene: Scene, screen: Screen, snapshot: Snapshot) -> Canvas {
   // The zoom and the aim are just as they would be with no dust.
   claim before paint_comet(_, used, _) {
-    every other: Scene {
-      identical(used, aim(other, screen, Snapshot { ..snapshot, dust: [] }))
-    }
+    identical(used, aim(screen, Snapshot { ..snapshot, dust: [] }))
   }
 
-  camera = aim(scene, screen, snapshot)
+  camera = aim(screen, snapshot)
   unit = screen.unit()
   var canvas = Canvas(screen.width, screen.height)
   canvas.wash((_, _) => rgb(0.0002, 0.0003, 0.0018))
@@ -40,11 +38,12 @@ pub fn draw(scene: Scene, screen: Screen, snapshot: Snapshot) -> Canvas {
   canvas
 }
 
-// Keeps the sun, the planet and the comet's tails in view, and closes in as they come together.
-fn aim(scene: Scene, screen: Screen, snapshot: Snapshot) -> Camera {
-  landmark = dust_landmark(scene, snapshot.time)
+// Keeps the sun, the planet, the head and the gas tail in view, and closes in as they come
+// together. Dust may run off the picture. It can be flung any distance, and a view that followed
+// would jolt.
+fn aim(screen: Screen, snapshot: Snapshot) -> Camera {
   var low = sun, high = sun
-  for point in [snapshot.planet, snapshot.comet(), snapshot.gas.tip(), landmark] {
+  for point in [snapshot.planet, snapshot.comet(), snapshot.gas.tip()] {
     low = low.min(point)
     high = high.max(point)
   }
