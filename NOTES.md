@@ -25,7 +25,11 @@
 12. A night's dome frame agrees with the list about the time, the lengths, the rank and where the
     head is.
 13. With `--at`, every row of the list and every dome frame is for the time that I gave.
-14. Without `--at`, the list and the frames are as they were before that option, byte for byte.
+14. Without `--at`, the list and the frames are as they were before that option, byte for byte,
+    except where rules 4, 5 and 15 called for a change.
+15. Dust never jolts a view, or more than doubles the width from above.
+16. A view's zoom and aim may change only if Lantern's and NEOWISE's best nights still show their
+    tails as fully.
 
 ## Other rules that a user would notice
 - The sun is ours, and a day is 24 hours on any planet.
@@ -51,7 +55,8 @@
 - The view from above zooms to keep the sun, the planet, the head and the gas tail in the picture.
   Dust has no say in that, and may run off it.
 - The view from the planet has north up and one field of view for the whole show, which suits the
-  best night.
+  best night: 1.5 times its gas tail or 1.7 times its dust tail, whichever is more, from 1° to 160°.
+  It looks a little way down the gas tail, and doesn't follow the dust.
 - Frames are numbered from 0000, which is day 0. Past 9999 they get more digits, so their names no
   longer sort in order.
 - A link that's named like a frame counts as one, wherever it leads. A folder with such a name

@@ -33,8 +33,8 @@ test "any two orbits can be drawn, with a real amount of light in every pixel" (
     site,
   }
 
-  // The cameras aim by the whole lifetime, but shedding for all of it could take billions of
-  // grains. This sheds at most 2,000 before the show, and lets the outburst last the hour.
+  // Shedding for the whole lifetime could take billions of grains. This sheds at most 2,000 before
+  // the show, and lets the outburst last the hour.
   affordable = min(2000.0 * comet.perihelion_au.powi(2), 100.0)
   brief = Dust { ..scene.dust, lifetime_days: min(dust.lifetime_days, affordable) }
   var simulation = Simulation(Scene { ..scene, dust: brief })

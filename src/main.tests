@@ -93,7 +93,7 @@ test "each view's file has its own captions, with the numbers that the report gi
       top_left: "COMET LANTERN, NIGHT 72",
       top_right: "BEST NIGHTS: NO. 1",
       bottom_left: "DUST 53.6°  GAS 30.0°  FROM SUN 36.1°",
-      bottom_right: "FIELD 81°",
+      bottom_right: "FIELD 92°",
     }
 
     expect captions_of("above", 1) == Captions {

@@ -1,6 +1,6 @@
 // Plays a scene forward in time.
 import ./calendar { Minute, Second, seconds_per_day, to_days }
-import ./cloud { Cloud, Grain, Speck }
+import ./cloud { Cloud, Speck }
 import ./gas { GasTail }
 import ./geometry { Vector }
 import ./nucleus { Nucleus }
@@ -31,15 +31,6 @@ pub data Snapshot {
 }
 
 pub fn Snapshot.comet(self) -> Vector { @gas.head }
-
-// Returns a point well along the dust tail, for aiming a camera. It's where a fairly small grain
-// would be, a third of the way through its life. Unlike the real grains, it moves smoothly from
-// frame to frame.
-pub fn dust_landmark(scene: Scene, time: Second) -> Vector {
-  released_at = time - scene.dust.lifetime() / 3
-  start = scene.comet.motion_on(to_days(released_at))
-  Grain { released_at, start, radius_microns: scene.dust.radius_above(0.1) }.position_at(time)
-}
 
 pub fn Simulation.new(scene: Scene, at: Minute? = none) -> Simulation {
   claim identical(result.scene, scene) and result.cloud.lifetime == scene.dust.lifetime()

@@ -95,8 +95,9 @@ test "a comet has as much dust, and is framed alike, however late the show opens
 
   // A grain may fall on either side of each end of the lifetime.
   var first = Simulation(early), second = Simulation(late)
-  expect (first.advance(early_time).dust.size - second.advance(late_time).dust.size).abs() <= 2
-  expect (dust_landmark(early, early_time) - dust_landmark(late, late_time)).length() < 1e-9
+  (sooner, later) = (first.advance(early_time), second.advance(late_time))
+  expect (sooner.dust.size - later.dust.size).abs() <= 2
+  expect (sooner.gas.tip() - later.gas.tip()).length() < 1e-9
 }
 
 test "the count of grains starts one lifetime before day 0, and none is tracked early" (

@@ -6,7 +6,7 @@ import ./captions { caption, faint_ink, verdict_ink, write_title }
 import ./geometry { Degrees, Vector, degrees_apart, rounding_error, sun }
 import ./ranking { is_in_glare, is_in_sight, is_out_of_sight }
 import ./scene { Scene }
-import ./simulation { Snapshot, dust_landmark }
+import ./simulation { Snapshot }
 import ./stars { Star, invent_stars, paint_stars }
 import ./survey { Night, Sight }
 import ./tails { paint_comet }
@@ -26,8 +26,10 @@ pub fn SkyView.new(nights: [Night], take best: List<Night>, glare: Degrees, seed
   require not nights.is_empty()
 
   candidates = if best.is_empty() { nights } else { best[..] }
-  longest = candidates.map(night => night.sight.longer_tail()).max() else panic("there's a night")
-  field = (1.5 * longest).ceil().clamp(1.0, 160.0)
+  longest = candidates.max_by(night => night.sight.longer_tail()) else panic("there's a night")
+
+  // A dust tail needs more room, since the camera doesn't turn toward it.
+  field = max(1.5 * longest.sight.gas_tail, 1.7 * longest.sight.dust_tail).ceil().clamp(1.0, 160.0)
   SkyView { best, glare, field, stars: invent_stars(seed) }
 }
 
@@ -48,12 +50,10 @@ pub fn SkyView.draw(self, scene: Scene, screen: Screen, snapshot: Snapshot) -> C
 
   // The aim is just as it would be with no dust.
   claim before paint_comet(_, used, _) {
-    every other: Scene {
-      identical(used, @aim(other, screen, Snapshot { ..snapshot, dust: [] }))
-    }
+    identical(used, @aim(screen, Snapshot { ..snapshot, dust: [] }))
   }
 
-  camera = @aim(scene, screen, snapshot)
+  camera = @aim(screen, snapshot)
   var canvas = Canvas(screen.width, screen.height)
   @paint_sunlight(edit canvas, camera, snapshot.planet)
   paint_stars(edit canvas, camera, snapshot.planet, @stars)
@@ -85,15 +85,14 @@ pub fn SkyView.verdict(self, time: Second, sight: Sight) -> Text {
   "best nights: no. {place + 1}"
 }
 
-// Looks a little way down the tails, but never so far that the head leaves the picture.
-fn SkyView.aim(self, scene: Scene, screen: Screen, snapshot: Snapshot) -> Camera {
+// Looks a little way down the gas tail, but never so far that the head leaves the picture. It
+// doesn't follow the dust, which can sweep across the sky in a night.
+fn SkyView.aim(self, screen: Screen, snapshot: Snapshot) -> Camera {
   eye = snapshot.planet
 
   // A comet that hits the planet has no direction, so then look down its gas tail.
   head = (snapshot.comet() - eye).normalize() else eye.normalize_or_zero()
-  gas = (snapshot.gas.tip() - eye).normalize_or_zero() - head
-  dust = (dust_landmark(scene, snapshot.time) - eye).normalize_or_zero() - head
-  wanted = gas * 0.3 + dust * 0.5
+  wanted = ((snapshot.gas.tip() - eye).normalize_or_zero() - head) * 0.3
   lean = wanted.normalize_or_zero() * min(wanted.length(), (0.35 * @field).to_radians().sin())
   Camera.sky(screen, eye, (head + lean).normalize_or_zero(), @field)
 }

@@ -22,7 +22,7 @@ test "the comet's head is always in the picture" {
   view = view_of(light_lantern(), each(15.0, 180.0))
   snapshot = snapshot_on(each(0, 50, 78, 120))
   canvas = view.draw(light_lantern(), screen, snapshot)
-  camera = view.aim(light_lantern(), screen, snapshot)
+  camera = view.aim(screen, snapshot)
   expect light_at(canvas, camera, snapshot.comet()) is some(light) and light.y > 2.0
 }
 
@@ -53,7 +53,7 @@ test "the sun is where the planet sees it, and its glare ends in a ring at the g
   full_size = Screen { width: 960, height: 540 }
   snapshot = snapshot_on(60)
   canvas = view.draw(light_lantern(), full_size, snapshot)
-  camera = view.aim(light_lantern(), full_size, snapshot)
+  camera = view.aim(full_size, snapshot)
 
   // This looks west of the sun in tenths of a degree. Tonight both tails are to the east.
   toward_sun = (-snapshot.planet.y).atan2(-snapshot.planet.x)
@@ -74,7 +74,7 @@ test "the sun is where the planet sees it, and its glare ends in a ring at the g
 test "the sky shows the gas on the far side of the head from the sun, and the dust where it is" {
   view = SkyView { best: [], glare: 0.0, field: 120.0, stars: [] }
   snapshot = snapshot_on(each(40, 60, 78))
-  camera = view.aim(light_lantern(), screen, snapshot)
+  camera = view.aim(screen, snapshot)
   expect_tails(
     view.draw(light_lantern(), screen, snapshot),
     view.draw(light_lantern(), screen, Snapshot { ..snapshot, dust: [] }),
@@ -86,7 +86,7 @@ test "the sky shows the gas on the far side of the head from the sun, and the du
 test "dust in the glare is still drawn" {
   view = SkyView { best: [], glare: 180.0, field: 120.0, stars: [] }
   snapshot = snapshot_on(each(0, 60))
-  camera = view.aim(light_lantern(), screen, snapshot)
+  camera = view.aim(screen, snapshot)
   whole = view.draw(light_lantern(), screen, snapshot)
   dustless = view.draw(light_lantern(), screen, Snapshot { ..snapshot, dust: [] })
   expect snapshot.dust.size > 100
@@ -105,9 +105,9 @@ test "the field of view suits the best night, or the longest tail if there's non
     Night { number: 4, sight: Sight { to_sun: 1.0, dust_tail: 170.0, gas_tail: 0.0 } },
   ]
 
-  (glare, field) = each((5.0, 90.0), (15.0, 30.0), (60.0, 1.0), (180.0, 160.0))
+  (glare, field) = each((5.0, 102.0), (15.0, 30.0), (60.0, 1.0), (180.0, 160.0))
   view = SkyView(nights, best_nights(nights, glare, 9), glare, 1)
-  camera = view.aim(light_lantern(), screen, snapshot_on(1))
+  camera = view.aim(screen, snapshot_on(1))
   (top, bottom) = (camera.ray(xy(239.5, -0.5)), camera.ray(xy(239.5, 269.5)))
   expect degrees_apart(sun, top, bottom).is_near(field, 1e-9)
 }
@@ -115,7 +115,7 @@ test "the field of view suits the best night, or the longest tail if there's non
 test "the camera moves with the planet, and looks down the tail with the head still in view" {
   view = SkyView { best: [], glare: 0.0, field: each(1.0, 20.0, 160.0), stars: [] }
   snapshot = snapshot_on(each(0, 40, 78, 120))
-  camera = view.aim(light_lantern(), screen, snapshot)
+  camera = view.aim(screen, snapshot)
   middle = xy(239.5, 134.5)
   forward = snapshot.planet + camera.ray(middle)
   expect camera.project(forward) is some(spot) and (spot.at - middle).length() < 1e-6
@@ -129,12 +129,7 @@ test "the stars in a frame are as the planet sees them" {
   view = SkyView { ..starless, stars: invent_stars(1) }
   snapshot = snapshot_on(40)
   var expected = starless.draw(light_lantern(), screen, snapshot)
-  paint_stars(
-    edit expected,
-    view.aim(light_lantern(), screen, snapshot),
-    snapshot.planet,
-    view.stars,
-  )
+  paint_stars(edit expected, view.aim(screen, snapshot), snapshot.planet, view.stars)
   canvas = view.draw(light_lantern(), screen, snapshot)
   for x in 0..screen.width {
     expect (canvas.at(x, 100) - expected.at(x, 100)).length() < 1e-9
@@ -197,7 +192,7 @@ test "after a close pass by the sun, the head moves at most a twentieth of the w
   var simulation = Simulation(scene), heads = List<Point>()
   for night in 10..=30 {
     snapshot = simulation.advance(night * 86_400)
-    head = view.aim(scene, screen, snapshot).project(snapshot.comet()) else panic("it's in view")
+    head = view.aim(screen, snapshot).project(snapshot.comet()) else panic("it's in view")
     heads.push(head.at)
   }
 
@@ -216,6 +211,6 @@ test "on the examples' ten best nights, most of the dust is in the picture" {
   var simulation = Simulation(scene)
   for index, most in most_cut_off {
     snapshot = simulation.advance((first_night + index) * 86_400)
-    expect grains_cut_off(view.aim(scene, screen, snapshot), snapshot) <= most
+    expect grains_cut_off(view.aim(screen, snapshot), snapshot) <= most
   }
 }
