@@ -1,3 +1,4 @@
+import tasks
 import ./canvas { Light }
 import ./cloud { Speck }
 import ./gas
@@ -5,7 +6,7 @@ import ./geometry { Degrees, xyz }
 import ./nucleus { Dust, Outburst }
 import ./orbit { Orbit }
 import ./pictures { Picture }
-import ./samples { light_lantern, snapshot_on }
+import ./samples { light_lantern, light_neowise, snapshot_on }
 import ./scene { NightNumber }
 import ./simulation { Snapshot }
 import ./site { Site }
@@ -124,4 +125,22 @@ fn middle_of(canvas: Canvas) -> List<Light> {
   List.filled_by(canvas.width * (canvas.height - 34), at => {
     canvas.at(at % canvas.width, 17 + at / canvas.width)
   })
+}
+
+// README.md gives 6 GB for 8192 by 8192. This is that much for each pixel, less a tenth that's left
+// for the grains and the program itself.
+fn memory_for(screen: Screen) -> tasks.Limits {
+  tasks.Limits { memory: 5_400_000_000 / (8192 * 8192) * screen.width * screen.height }
+}
+
+test "NEOWISE's best dome is drawn in its share of 6 GB" {
+  scene = light_neowise()
+  snapshot = snapshot_on(91, scene)
+  sky = SkyView([Night { number: 91, sight: Sight.of(snapshot, 15.0) }], [], 15.0, 1)
+  screen = Screen { width: 512, height: 512 }
+  size = tasks.isolated(limits: memory_for(screen), () => {
+    dome_view.draw(sky, scene, screen, snapshot).ppm().size
+  })
+
+  expect size > 3 * 512 * 512
 }
