@@ -144,3 +144,22 @@ test "NEOWISE's best dome is drawn in its share of 6 GB" {
 
   expect size > 3 * 512 * 512
 }
+
+type MiddlingSide = Int where 150 <= it <= 250
+
+test "every view, of any shape, is drawn in its share of 6 GB" (
+  width: MiddlingSide,
+  height: MiddlingSide,
+) {
+  scene = light_neowise()
+  snapshot = snapshot_on(0, scene)
+  sky = SkyView([Night { number: 1, sight: Sight.of(snapshot, 15.0) }], [], 15.0, 1)
+  screen = Screen { width, height }
+  sizes = tasks.isolated(limits: memory_for(screen), () => {
+    above = above_view.draw(scene, screen, snapshot).ppm().size
+    planet = sky.draw(scene, screen, snapshot).ppm().size
+    [above, planet, dome_view.draw(sky, scene, screen, snapshot).ppm().size]
+  })
+
+  expect sizes.all(size => size > 3 * min(width, height).pow(2))
+}
