@@ -107,33 +107,50 @@ fn bell_curve(center: F64, radius: F64, size: Side) -> (Int, List<F64>) {
   )
 }
 
+// A blurred picture. Its rows are blurred already, and its columns are blurred as they're read, so
+// it needs no more memory than the sharp one did. The largest canvas takes 1.6 GB.
+pub type Blur { across: Canvas, reach: Int, curve: List<F64>, scale: F64 }
+
 // Spreads each pixel's light over a bell curve.
-pub fn Canvas.blurred(self, radius: F64) -> Canvas {
+pub fn Canvas.blurred(take self, radius: F64) -> Blur {
   require radius > 0.0
 
   reach = (3.0 * radius).ceil().to_int_clamped(0, max(@width, @height))
   curve = List.filled_by(2 * reach + 1, i => (-0.5 * (F64(i - reach) / radius).powi(2)).exp())
   scale = 1.0 / curve.sum()
-  var across = Canvas(@width, @height), both_ways = Canvas(@width, @height)
-  across.wash((x, y) => {
-    var total = black
-    for from in max(x - reach, 0)..min(x + reach + 1, @width) {
-      total += @at(from, y) * curve[from - x + reach]
-    }
+  width = @width
+  @pixels.parallel_chunks(width, (_, edit row) => {
+    sharp = copy row
+    for x in 0..row.size {
+      var total = black
+      for from in max(x - reach, 0)..min(x + reach + 1, row.size) {
+        total += sharp[from] * curve[from - x + reach]
+      }
 
-    total * scale
+      row[x] = total * scale
+    }
   })
 
-  both_ways.wash((x, y) => {
-    var total = black
-    for from in max(y - reach, 0)..min(y + reach + 1, @height) {
-      total += across.at(x, from) * curve[from - y + reach]
-    }
+  Blur { across: self, reach, curve, scale }
+}
 
-    total * scale
+fn Blur.row(self, y: Int) -> List<Light> {
+  var totals = List.filled(@across.width, black)
+  for from in max(y - @reach, 0)..min(y + @reach + 1, @across.height) {
+    weight = @curve[from - y + @reach]
+    for x in 0..totals.size { totals[x] += @across.at(x, from) * weight }
+  }
+
+  totals.map(total => total * @scale)
+}
+
+// Adds two blurred pictures that are this one's size.
+pub fn Canvas.add_blurs(edit self, first: Blur, second: Blur) {
+  width = @width
+  @pixels.parallel_chunks(width, (start, edit row) => {
+    (first_row, second_row) = (first.row(start / width), second.row(start / width))
+    for x in 0..row.size { row[x] += first_row[x] + second_row[x] }
   })
-
-  both_ways
 }
 
 // Returns the picture as a binary PPM file.

@@ -45,7 +45,7 @@ fn paint_dust(edit canvas: Canvas, camera: Camera, snapshot: Snapshot) {
 
   haze = soft.blurred(3.5 * unit)
   grains = sharp.blurred(0.7 * unit)
-  canvas.wash((x, y) => haze.at(x, y) + grains.at(x, y))
+  canvas.add_blurs(haze, grains)
 }
 
 // The gas is a row of glows that widen and fade toward the tip, with knots that stream outward.
