@@ -98,6 +98,11 @@ from the sun or from the head. No grain supplies more than an eighth of that lig
 eight make no tail. A grain that's seen at the `--glare` angle from the sun, or nearer, supplies
 none. Nor does one that's on or below a site's horizon at the night's time.
 
+Because of that limit on each grain, a short tail grows with `grains_per_day`, until there are enough
+grains near its end. With the comet on a circle at 1.1 AU, the planet on one at 1 AU, and dust of 100
+to 1000 microns, night 20 has 0.82°, 1.00°, 1.30° and 1.45° at 20, 200, 2,000 and 20,000 grains a
+day, and still 1.45° at 200,000.
+
 The frames show fainter dust beyond that end, and the dust in the glare, and the sky frame has no
 horizon. So a tail can look longer than the list and the caption say.
 
@@ -114,7 +119,7 @@ day 0, and those grains count like any others. A field with no default is requir
 | `dust` | | | The dust's sizes and flow |
 | `outbursts` | none | | A list of outbursts |
 | `gas_tail_au` | 0.25 | 0.001 to 10 | The gas tail's length when the comet is 1 AU from the sun |
-| `seed` | 1 | any integer | Chooses the grains and the stars |
+| `seed` | 1 | -9223372036854775808 to 9223372036854775807 | Chooses the grains and the stars |
 | `site` | none | | Where on the planet you watch from |
 | **In an orbit** | | | |
 | `perihelion_au` | | 0.005 to 1,000 | The closest distance to the sun |
@@ -125,7 +130,7 @@ day 0, and those grains count like any others. A field with no default is requir
 | `perihelion_day` | 0 | ±1,000,000 | When it's closest to the sun |
 | **In `dust`** | | | |
 | `smallest_microns`, `largest_microns` | | 0.01 to 1,000,000 | The grains' radii. Below 0.57, sunlight beats gravity |
-| `grains_per_day` | 2,000 | 1 to a billion | At 1 AU, and four times that at half the distance. More are smoother, not brighter |
+| `grains_per_day` | 2,000 | 1 to a billion | At 1 AU, and four times that at half the distance. More are smoother and no brighter, but can [lengthen a short dust tail](#where-a-dust-tail-ends) |
 | `speed_m_s` | 500 | 0 to 10,000 | How fast a typical 1 micron grain leaves, at 1 AU |
 | `lifetime_days` | 60 | 0 to 100,000 | A grain fades for this long, and is then retired |
 | **In an outburst** | | | |

@@ -27,6 +27,17 @@ test "a mistake is refused, and the message says where it is" {
     == `"comet": line 7: the name at column 5 isn't allowed here`
 }
 
+test "a seed has the range that README.md gives" {
+  (seed, outcome) = each(
+    ("-9223372036854775809", `"seed": is out of range`),
+    ("-9223372036854775808", "accepted"),
+    ("9223372036854775807", "accepted"),
+    ("9223372036854775808", `"seed": is out of range`),
+  )
+
+  expect refusal(`"nights"`, "\"seed\": {seed}, \"nights\"") == outcome
+}
+
 test "the example with a site is read, with the site's defaults" {
   expect Scene.parse(neowise).site
     == Site { latitude_deg: 52.0, tilt_deg: 23.44, dark_deg: 12.0, lowest_deg: 5.0 }

@@ -23,7 +23,7 @@ pub data Snapshot {
   dust: List<Speck>,
 
   // The light of one day's fresh dust at 1 AU. Brightness is measured against this, so that
-  // following more grains makes a tail smoother, and not brighter or longer.
+  // following more grains makes a tail smoother, and not brighter.
   daily_light: F64,
 
   // When and where to look, if the scene has a site.
