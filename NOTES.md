@@ -1,11 +1,5 @@
 # Notes
 
-## Open question
-- With `--at`, should the list have a night when the comet can be seen, but not at that time? The
-  ticket doesn't say, and rule 10 forbids it. So for now that night is out of sight, however many
-  minutes it has: it isn't listed, it counts among the other nights out of sight, and its frames say
-  so. From 52° north, NEOWISE's night 78 is in sight at 22:30, but not at 21:30, before it's dark.
-
 ## Rules that must always hold
 1. The gas tail always points away from the sun.
 2. Grains released equal grains still tracked plus grains retired, counting those from before day 0.
@@ -37,6 +31,7 @@
   without a site.
 - Altitudes and tails are compared to a billionth of a degree. So a sun that's exactly `dark_deg`
   down counts as dark, and two minutes or two nights that mirror each other tie.
+- A night that can't be seen at `--at` is out of sight, however many minutes it has at other times.
 - A head that's straight overhead has azimuth 0. When the sun is straight over a pole it's equally
   high all day, and which way the sky faces at 12:00 is arbitrary.
 - The glare angle is measured from the sun's center to the comet's head, or to a grain. Either

@@ -17,7 +17,8 @@ prints
     Grains: 613495 released = 206661 still tracked + 406834 retired
 
 and saves two PPM frames for each night (about 380 MB in all). `above-0071.ppm` looks down on the
-orbits, and `sky-0071.ppm` is the view from the planet, with a ring at the glare angle.
+orbits, and `sky-0071.ppm` is the view from the planet, with a ring at the glare angle. Both views
+follow the head and the gas tail. Dust doesn't move them, and may run off the picture.
 
 | Option | Default | Meaning |
 |-|-|-|
@@ -98,10 +99,10 @@ from the sun or from the head. No grain supplies more than an eighth of that lig
 eight make no tail. A grain that's seen at the `--glare` angle from the sun, or nearer, supplies
 none. Nor does one that's on or below a site's horizon at the night's time.
 
-Because of that limit on each grain, a short tail grows with `grains_per_day`, until there are enough
-grains near its end. With the comet on a circle at 1.1 AU, the planet on one at 1 AU, and dust of 100
-to 1000 microns, night 20 has 0.82°, 1.00°, 1.30° and 1.45° at 20, 200, 2,000 and 20,000 grains a
-day, and still 1.45° at 200,000.
+Since it takes eight grains, a short tail grows with `grains_per_day`, until there are enough near
+its end. With the comet on a circle at 1.1 AU, the planet on one at 1 AU, and dust of 100 to 1000
+microns, night 20 has 0.82°, 1.00°, 1.30° and 1.45° at 20, 200, 2,000 and 20,000 grains a day, and
+still 1.45° at 200,000.
 
 The frames show fainter dust beyond that end, and the dust in the glare, and the sky frame has no
 horizon. So a tail can look longer than the list and the caption say.
@@ -155,8 +156,10 @@ takes about 30 seconds, and a site adds 6 seconds to the longest show.
 The proofs cover what's done with an angle or a position once it's worked out. Working those out is
 only tested, and so are printing the list and painting a frame, with its captions.
 
-Angles are compared as they're computed, rounding errors and all. So a comet that's exactly at the
-glare angle may count as clear of it, and two tails that should tie may be ranked either way.
+Tails, altitudes and the glare angle are compared to a billionth of a degree. That the arithmetic's
+errors are smaller than that is only tested. They grow with each lap of an orbit, and can pass it
+some 2,000 laps from `perihelion_day`. And very rarely, two tails that should tie lie so near the
+middle between two billionths that they're rounded apart.
 
 Proved about the comet:
 - The gas tail points straight away from the sun, from where the comet is at that moment.
@@ -167,9 +170,11 @@ Proved about the comet:
   reach the comet, and that two at one moment add up, are only tested.
 
 Proved about the list:
-- A night is never listed when its angle from the sun is within `--glare`.
+- A night is never listed when its angle from the sun is within `--glare`, or over it by no more
+  than 0.4 billionths of a degree. One that's a billionth over is clear of the glare.
 - Night N is measured N days into the show, from where the planet then is.
 - The longest tail comes first, listed nights that tie are in date order, and none is listed twice.
+  That the tails are first rounded to billionths, so that mirrored nights tie, is only tested.
 - No night that's clear of the glare and in sight is passed over for a worse one. The list is
   shorter than `--top` only if there are too few of those.
 - From a site, a night is never listed unless, at its time, the sun is at least `dark_deg` down and
@@ -187,6 +192,9 @@ Proved about the frames:
 - A dome's caption never gives a different time from the one that its sky is drawn for.
 - A frame never gives a rank to a comet that's within `--glare` or out of sight. The frames get the
   same best nights as the list, but that each shows the right rank is only tested.
+- No grain changes the zoom or the aim of the view from above, or the aim of the sky view. The sky's
+  field is set once for the whole show, and does suit the best night's dust. That the scene's `dust`
+  settings don't move a view in some other way is only tested.
 - A run with `--out` that exits with 0 has saved both views of every frame, and a dome too if the
   scene has a site. The files' names and folder are only tested.
 
@@ -210,7 +218,10 @@ Only tested:
 - A site's times, altitudes, azimuths and minutes, against an almanac's method and on exact ties.
 - That dust below the horizon doesn't change a tail's length, and that a night's dome has the list's
   time, lengths and rank, with the head at its altitude and azimuth.
-- That frames far apart don't need memory for all the grains between them.
+- That frames far apart don't need memory for all the grains between them, and the memory that a
+  frame needs for each pixel. slow/largest_frames.sh measures the largest frames.
+- That the view from above holds the sun, the planet, the head and the gas tail, that both views are
+  steady after a close pass by the sun, and how much dust the examples' best nights show.
 - That the seed chooses the grains and the stars.
 - The pictures. Tests read the captions back from the saved files, and look for the sun, the ring,
   the orbits and both tails at the pixels where they belong. On the dome they also read the compass,

@@ -127,7 +127,7 @@ fn middle_of(canvas: Canvas) -> List<Light> {
   })
 }
 
-// README.md gives 6 GB for 8192 by 8192. This is that much for each pixel, less a tenth that's left
+// 8192 by 8192 has to fit in 6 GB. This is that much for each pixel, less a tenth that's left
 // for the grains and the program itself.
 fn memory_for(screen: Screen) -> tasks.Limits {
   tasks.Limits { memory: 5_400_000_000 / (8192 * 8192) * screen.width * screen.height }
