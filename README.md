@@ -149,8 +149,8 @@ days before the show.
 
 On four cores Lantern takes about 25 seconds, or 5 without frames. Counting the grains takes a
 moment, or up to 8 seconds for the longest show and lifetime. Tracking 20 million at once needs 3 GB
-and a few seconds a night. Frames of 8192 by 8192 need 5 GB on top of what the grains need. NEOWISE
-takes about 30 seconds, and a site adds 6 seconds to the longest show.
+and a few seconds a night. Frames of 8192 by 8192 need 5 GB with the examples' grains, and 7 GB with
+20 million. NEOWISE takes about 30 seconds, and a site adds 6 seconds to the longest show.
 
 ## What's proved and what's tested
 The proofs cover what's done with an angle or a position once it's worked out. Working those out is
