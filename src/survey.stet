@@ -50,6 +50,8 @@ pub fn Survey.of(scene: Scene, glare: Degrees, at: Minute? = none) -> Survey {
 
     snapshot = simulation.advance(number * seconds_per_day)
     night = Night { number, sight: Sight.of(snapshot, glare) }
+
+    // The night is measured from where the planet and the comet are on its day.
     prove identical(snapshot.planet, scene.planet.motion_on(to_days(number * 86_400)).position)
     prove identical(snapshot.gas.head, scene.comet.motion_on(to_days(number * 86_400)).position)
     nights.push(night)
