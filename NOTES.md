@@ -4,34 +4,22 @@
 1. The gas tail always points away from the sun.
 2. Grains released equal grains still tracked plus grains retired, counting those from before day 0.
 3. No grain appears before its release, even if that was before day 0.
-4. A night at my glare angle, or nearer the sun, is never recommended.
-5. The longest tail comes first, and no night that's clear of the glare, and in sight from my site
-   at its time if I have one, is passed over for a worse one. Nights that tie are listed earliest
-   first.
-6. Grains come faster near the sun, and sunlight pushes the small ones farther out.
-7. A frame shows the view and the time that its name gives, and agrees with the printed list about
-   the glare angle, the ranks and the tails' lengths.
-8. Dust within my glare angle never lengthens a tail.
-9. A run that's refused prints no list, and makes or changes no file. No run deletes a file.
-10. A night is never recommended unless, at its listed time, it's dark at my site and the head is
-    high enough.
-11. Dust on or below my horizon never lengthens a tail.
-12. A night's dome frame agrees with the list about the time, the lengths, the rank and where the
-    head is.
-13. With `--at`, every row of the list and every dome frame is for the time that I gave.
-14. Without `--at`, the list and the frames are as they were before that option, byte for byte,
-    except where rules 4, 5 and 15 called for a change.
-15. Dust never jolts a view, or more than doubles the width from above.
-16. A view's zoom and aim may change only if Lantern's and NEOWISE's best nights still show their
-    tails as fully.
+4. Grains come faster near the sun, and sunlight pushes the small ones farther out.
+5. A night is never recommended if the comet is at the glare angle, or nearer the sun. From a site,
+   it also has to be dark at the night's listed time, with the head high enough.
+6. The longest tail comes first, and no night that rule 5 allows is passed over for a worse one.
+   Nights that tie are listed earliest first.
+7. Dust never lengthens a tail if it's within the glare angle, or on or below the site's horizon.
+8. The frames and the list agree. A frame shows the view and the moment that its name gives, with
+   the list's glare angle, ranks and tail lengths. A night's dome also has the list's time and its
+   place for the head. With `--at`, every row and every dome is for that time.
+9. Dust never jolts a view, or more than doubles the width from above.
+10. A run that's refused prints no list, and makes or changes no file. No run deletes a file.
 
 ## Other rules that a user would notice
-- The sun is ours, and a day is 24 hours on any planet.
-- A night is one instant, seen from the planet's center. There's no moon or weather, and no horizon
+- The sun is ours, and a day is 24 hours on any planet. There's no moon or weather, and no horizon
   without a site.
-- Altitudes and tails are compared to a billionth of a degree. So a sun that's exactly `dark_deg`
-  down counts as dark, and two minutes or two nights that mirror each other tie.
-- A night that can't be seen at `--at` is out of sight, however many minutes it has at other times.
+- Two minutes or two nights that mirror each other tie, whatever the arithmetic's own errors.
 - A head that's straight overhead has azimuth 0. When the sun is straight over a pole it's equally
   high all day, and which way the sky faces at 12:00 is arbitrary.
 - The glare angle is measured from the sun's center to the comet's head, or to a grain. Either
@@ -48,10 +36,9 @@
   the sun, and shrinks with distance.
 - A tail's length is the angle from the head to its end, and not the length of its curve.
 - The view from above zooms to keep the sun, the planet, the head and the gas tail in the picture.
-  Dust has no say in that, and may run off it.
 - The view from the planet has north up and one field of view for the whole show, which suits the
   best night: 1.5 times its gas tail or 1.7 times its dust tail, whichever is more, from 1° to 160°.
-  It looks a little way down the gas tail, and doesn't follow the dust.
+  It looks a little way down the gas tail.
 - Frames are numbered from 0000, which is day 0. Past 9999 they get more digits, so their names no
   longer sort in order.
 - A link that's named like a frame counts as one, wherever it leads. A folder with such a name
