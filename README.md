@@ -152,6 +152,15 @@ moment, or up to 8 seconds for the longest show and lifetime. Tracking 20 millio
 and a few seconds a night. Frames of 8192 by 8192 need 5 GB with the examples' grains, and 7 GB with
 20 million. NEOWISE takes about 30 seconds, and a site adds 6 seconds to the longest show.
 
+## Known limits
+- An `--out` that's a file, or that holds a link or a folder with the name of one of the run's
+  frames, fails only after the list is printed. The frames before that one are saved.
+- An interrupted run leaves its frames mixed with the last run's, and nothing in the folder shows it.
+- `--hours` can skip a recommended night. With `--hours 48`, no frame shows Lantern's night 71.
+- Thousands of outbursts make a long show slow. A sparse show of 100,000 nights takes 6 seconds with
+  none, 47 seconds with 2,000, and over 3 minutes with 10,000.
+- A compass letter on the dome can cover a very low head.
+
 ## What's proved and what's tested
 The proofs cover what's done with an angle or a position once it's worked out. Working those out is
 only tested, and so are printing the list and painting a frame, with its captions.
