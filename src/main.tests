@@ -3,26 +3,10 @@ import server/scenarios { CommandResult, read_file, read_file_bytes, run_command
 import ./pictures { Captions, Picture }
 import ./samples { light_lantern, light_lantern_json, sungrazer_json }
 
-fn with_tool(steps: fn()) {
+pub fn with_tool(steps: fn()) {
   scenarios.run(main, autostart: false, () => {
     write_file("scene.json", light_lantern_json())
     steps()
-  })
-}
-
-test "the report has the best nights, the nights lost to glare and the count of grains"
-    with scenarios {
-  expected = """
-    Rank  Night  Dust tail  Gas tail  From sun
-       1     74     53.87°    27.27°    39.33°
-       2     73     53.78°    28.60°    37.76°
-       3     72     53.62°    30.00°    36.12°
-
-    Nights lost within 15° of the sun: 7 of 120
-    Grains: 6134 released = 2066 still tracked + 4068 retired
-    """
-  with_tool(() => {
-    expect run_command("scene.json --top 3") == CommandResult { stdout: expected + "\n" }
   })
 }
 
@@ -233,35 +217,6 @@ const departing_json = `
     }
   }
   `
-
-test "dust from before the show is measured, retired and counted" with scenarios {
-  expected = """
-    Rank  Night  Dust tail  Gas tail  From sun
-       1      1      0.11°    18.48°    42.88°
-       2      2      0.11°    18.24°    42.75°
-
-    Nights lost within 15° of the sun: 0 of 2
-    Grains: 2448 released = 2040 still tracked + 408 retired
-    """
-  with_tool(() => {
-    write_file("scene.json", circling_json)
-    expect run_command("scene.json") == CommandResult { stdout: expected + "\n" }
-  })
-}
-
-test "a show that opens after perihelion has the dust that was shed there" with scenarios {
-  expected = """
-    Rank  Night  Dust tail  Gas tail  From sun
-       1      1      4.64°    41.92°    24.43°
-
-    Nights lost within 0° of the sun: 0 of 1
-    Grains: 310116 released = 308908 still tracked + 1208 retired
-    """
-  with_tool(() => {
-    write_file("scene.json", departing_json)
-    expect run_command("scene.json --glare 0") == CommandResult { stdout: expected + "\n" }
-  })
-}
 
 test "dust in the glare is tracked, but isn't part of the tail in the list or the frame"
     with scenarios {
@@ -994,41 +949,6 @@ test "any glare angle loses a comet that's just at it, and none that's a million
   })
 }
 
-// The comet passes perihelion in line with the planet on day `middle`, so the show is symmetric
-// about that day. `turn` only turns the whole scene.
-fn symmetric_json(middle: F64, tilt: Int = 40, turn: Int = 30) -> Text {
-  day = "\"perihelion_day\": {middle}"
-  plane = "\"inclination_deg\": {tilt}, \"ascending_node_deg\": {turn}"
-  dustless_json(
-    40,
-    "\"perihelion_au\": 0.5, \"eccentricity\": 1, {plane}, {day}",
-    "\"perihelion_au\": 1, \"eccentricity\": 0, \"perihelion_argument_deg\": {turn}, {day}",
-  )
-}
-
-test "nights that mirror each other tie, and the earlier comes first" with scenarios {
-  expected = """
-    Rank  Night  Dust tail  Gas tail  From sun
-       1     15      0.00°    47.79°    15.56°
-       2     25      0.00°    47.79°    15.56°
-       3     14      0.00°    47.09°    18.35°
-       4     26      0.00°    47.09°    18.35°
-       5     13      0.00°    45.73°    20.99°
-       6     27      0.00°    45.73°    20.99°
-       7     12      0.00°    44.02°    23.48°
-       8     28      0.00°    44.02°    23.48°
-       9     11      0.00°    42.13°    25.82°
-      10     29      0.00°    42.13°    25.82°
-
-    Nights lost within 15° of the sun: 9 of 40
-    Grains: 12766 released = 0 still tracked + 12766 retired
-    """
-  with_tool(() => {
-    write_file("scene.json", symmetric_json(20.0))
-    expect run_command("scene.json") == CommandResult { stdout: expected + "\n" }
-  })
-}
-
 test "a millionth of a degree outside the glare is clear, and nights that are all alike tie"
     with scenarios {
   expected = """
@@ -1046,38 +966,6 @@ test "a millionth of a degree outside the glare is clear, and nights that are al
     write_file("scene.json", same_circle_json(210.0))
     expect run_command("scene.json --glare 14.999999 --top 5")
       == CommandResult { stdout: expected + "\n" }
-  })
-}
-
-test "a tail that's longer by millionths of a degree still wins" with scenarios {
-  expected = """
-    Rank  Night  Dust tail  Gas tail  From sun
-       1     25      0.00°    47.79°    15.56°
-       2     15      0.00°    47.79°    15.57°
-       3     26      0.00°    47.09°    18.35°
-       4     14      0.00°    47.09°    18.35°
-
-    Nights lost within 15° of the sun: 9 of 40
-    Grains: 12766 released = 0 still tracked + 12766 retired
-    """
-  with_tool(() => {
-    write_file("scene.json", symmetric_json(20.00001))
-    expect run_command("scene.json --top 4") == CommandResult { stdout: expected + "\n" }
-  })
-}
-
-type Tilt = Int where 0 <= it <= 180
-type Turn = Int where -360 <= it <= 360
-
-test "however a symmetric show lies, each night is listed just before its mirror image" (
-  tilt: Tilt,
-  turn: Turn,
-) with scenarios {
-  with_tool(() => {
-    write_file("scene.json", symmetric_json(20.5, tilt, turn))
-    nights = listed_nights(run_command("scene.json --glare 0 --top 40").stdout)
-    expect nights.size == 40
-    for pair in nights.chunks(2) { expect pair[0] <= 20 and pair[0] + pair[1] == 41 }
   })
 }
 

@@ -1,0 +1,46 @@
+// The scenes that the command's tests share. Lantern and the sungrazer are in ../samples.tests.
+import /src/nucleus { Dust }
+import /src/orbit { Orbit }
+import /src/scene { NightNumber, Scene }
+
+const one_au_circle = Orbit { perihelion_au: 1.0, eccentricity: 0.0 }
+
+// The comet circles at 0.7 AU, where it releases 204.08 grains a day.
+pub const circling = Scene {
+  nights: 2,
+  comet: Orbit { perihelion_au: 0.7, eccentricity: 0.0, perihelion_argument_deg: 60.0 },
+  planet: one_au_circle,
+  dust: Dust {
+    smallest_microns: 10.0,
+    largest_microns: 10.0,
+    grains_per_day: 100,
+    speed_m_s: 0.0,
+    lifetime_days: 10.0,
+  },
+}
+
+// The comet passed close to the sun 12 days before the show, and its dust trails back that way.
+pub const departing = Scene {
+  nights: 1,
+  comet: Orbit {
+    perihelion_au: 0.1,
+    eccentricity: 1.0,
+    inclination_deg: 10.0,
+    perihelion_argument_deg: 260.0,
+    perihelion_day: -12.0,
+  },
+  planet: one_au_circle,
+  dust: Dust { ..circling.dust, grains_per_day: 520, lifetime_days: 30.0 },
+}
+
+// A show whose dust is retired at once, so that only the gas makes a tail.
+pub fn dustless(nights: NightNumber, comet: Orbit, planet: Orbit) -> Scene {
+  dust = Dust {
+    smallest_microns: 10.0,
+    largest_microns: 10.0,
+    grains_per_day: 100,
+    lifetime_days: 0.0,
+  }
+
+  Scene { nights, comet, planet, dust }
+}
