@@ -1,5 +1,6 @@
 // These tests run the real main on a simulated machine.
 import server/scenarios { CommandResult, read_file, read_file_bytes, run_command, write_file }
+import ./command/runs { captions_of, small_frames }
 import ./pictures { Captions, Picture }
 import ./samples { light_lantern, light_lantern_json, sungrazer_json }
 
@@ -7,21 +8,6 @@ pub fn with_tool(steps: fn()) {
   scenarios.run(main, autostart: false, () => {
     write_file("scene.json", light_lantern_json())
     steps()
-  })
-}
-
-test "the nights that are listed are exactly those outside the user's glare angle" with scenarios {
-  glare = each(0, 40, 180)
-  clear =
-    Survey.of(light_lantern(), F64(glare)).nights.filter(night => night.sight.to_sun > F64(glare))
-  with_tool(() => {
-    printed = run_command("scene.json --top 999 --glare {glare}").stdout
-    listed = printed.lines().filter_map(line => (try line.words().get(1)).to_int())
-
-    // The last line's number is the count of grains.
-    expect listed[..listed.size - 1].sorted() == clear.map(night => Int(night.number))
-    expect printed.starts_with("No night can be recommended.") == (glare == 180)
-    expect printed.contains("Nights lost within {glare}° of the sun: {120 - clear.size} of 120\n")
   })
 }
 
@@ -56,14 +42,6 @@ test "frames that can't be saved fail the command" with scenarios {
   with_tool(() => {
     expect run_command("scene.json -o scene.json").exit_code == 1
   })
-}
-
-// These frames have just enough room for their captions.
-const small_frames = "-o show --width 340 --height 40"
-
-fn captions_of(view: Str, frame: Int, dot: Int = 1) -> Captions {
-  file = read_file_bytes("show/{view}-{frame.zero_pad(4)}.ppm") else panic("a frame is missing")
-  Picture.parse(file).captions(dot)
 }
 
 test "each view's file has its own captions, with the numbers that the report gives"
@@ -102,24 +80,6 @@ test "frames are the given hours apart, and only one that falls on a night has i
     }
 
     expect read_file_bytes("show/sky-0006.ppm") is none
-  })
-}
-
-test "a frame's verdict follows the user's glare angle and length of list" with scenarios {
-  // The comet is 12.4° from the sun on night 60, 36.12° on night 72 and 39.33° on night 74.
-  (night, options, verdict) = each(
-    (60, "", "LOST IN THE GLARE"),
-    (60, "--glare 12", ""),
-    (74, "--glare 39.3", "BEST NIGHTS: NO. 1"),
-    (74, "--glare 39.4", "LOST IN THE GLARE"),
-    (76, "--glare 39.4", "BEST NIGHTS: NO. 1"),
-    (72, "--top 3", "BEST NIGHTS: NO. 3"),
-    (72, "--top 2", ""),
-  )
-
-  with_tool(() => {
-    expect run_command("scene.json {options} --hours {24 * night} {small_frames}").exit_code == 0
-    expect captions_of("sky", 1).top_right == verdict
   })
 }
 
@@ -217,48 +177,6 @@ const departing_json = `
     }
   }
   `
-
-test "dust in the glare is tracked, but isn't part of the tail in the list or the frame"
-    with scenarios {
-  expected = """
-    Rank  Night  Dust tail  Gas tail  From sun
-       1      1      1.43°    41.92°    24.43°
-
-    Nights lost within 23° of the sun: 0 of 1
-    Grains: 310116 released = 308908 still tracked + 1208 retired
-    """
-  with_tool(() => {
-    write_file("scene.json", departing_json)
-    expect run_command("scene.json --glare 23 {small_frames}")
-      == CommandResult { stdout: expected + "\n" }
-    expect captions_of("sky", 1).bottom_left == "DUST 1.4°  GAS 41.9°  FROM SUN 24.4°"
-    expect captions_of("above", 1).bottom_left == "308,908 GRAINS"
-  })
-}
-
-type FewDays = F64 where 12.0 <= it <= 30.0
-type NearTheHead = F64 where 19.0 <= it <= 24.0
-type FramesPerDay = Int where 1 <= it <= 4
-
-test "wherever the glare cuts the tail, a night's frame gives the same angles as the list" (
-  glare: NearTheHead,
-  lifetime_days: FewDays,
-  per_day: FramesPerDay,
-) with scenarios {
-  with_tool(() => {
-    write_file(
-      "scene.json",
-      departing_json.replace("520", "5").replace(": 30", ": {lifetime_days}"),
-    )
-    printed = run_command("scene.json --glare {glare} --hours {24 / per_day} {small_frames}").stdout
-    listed = angles_in(printed.lines()[1])
-    shown = angles_in(captions_of("sky", per_day).bottom_left)
-    expect listed.size == shown.size == 3
-
-    // One is rounded to hundredths, and the other to tenths.
-    for index, angle in listed { expect angle.is_near(shown[index], 0.0501) }
-  })
-}
 
 fn angles_in(line: Str) -> List<F64> {
   line.words().filter_map(word => (try word.strip_suffix("°")).to_float())
@@ -874,99 +792,6 @@ test "--at with no site is refused before the folder is, with no list and no fra
 
 test "the help gives --at" with scenarios {
   with_tool(() => { expect run_command("--help").stdout.contains("--at HH:MM") })
-}
-
-// A show whose dust is retired at once, so that only the gas makes a tail.
-fn dustless_json(nights: Int, comet: Str, planet: Str) -> Text {
-  """
-    \{
-      "nights": {nights},
-      "comet": \{ {comet} },
-      "planet": \{ {planet} },
-      "dust": \{
-        "smallest_microns": 1, "largest_microns": 1, "grains_per_day": 100, "lifetime_days": 0
-      }
-    }
-    """
-}
-
-// The comet is `ahead` degrees in front of the planet on the same circle. From 180 to 360, that
-// puts it (ahead - 180) / 2 degrees from the sun on every night.
-fn same_circle_json(ahead: F64) -> Text {
-  circle = `"perihelion_au": 1.1, "eccentricity": 0`
-  dustless_json(30, "{circle}, \"perihelion_argument_deg\": {ahead}", circle)
-}
-
-test "a comet that's always exactly at the glare angle loses every night" with scenarios {
-  expected = """
-    No night can be recommended.
-
-    Nights lost within 15° of the sun: 30 of 30
-    Grains: 2479 released = 0 still tracked + 2479 retired
-    """
-  with_tool(() => {
-    write_file("scene.json", same_circle_json(210.0))
-    expect run_command("scene.json") == CommandResult { stdout: expected + "\n" }
-  })
-}
-
-test "exactly at the glare angle, every sky and dome says that it's lost" with scenarios {
-  expected = """
-    No night can be recommended.
-
-    Nights lost within 60° of the sun: 30 of 30
-    Other nights out of sight: 0 of 30
-    Grains: 2479 released = 0 still tracked + 2479 retired
-    """
-  with_tool(() => {
-    write_file("scene.json", with_site(same_circle_json(300.0), `"latitude_deg": 40`))
-    expect run_command("scene.json --glare 60 --out show --hours 240 --width 540")
-      == CommandResult { stdout: expected + "\n" }
-    for frame in 0..=3 {
-      for view in ["sky", "dome"] {
-        expect captions_of(view, frame).top_right == "LOST IN THE GLARE"
-      }
-    }
-  })
-}
-
-type Ahead = F64 where 181.0 <= it <= 359.0
-
-test "any glare angle loses a comet that's just at it, and none that's a millionth outside" (
-  ahead: Ahead,
-) with scenarios {
-  from_sun = (ahead - 180.0) / 2.0
-  with_tool(() => {
-    write_file("scene.json", same_circle_json(ahead))
-    for (glare, lost) in [(from_sun, 30), (from_sun - 1e-6, 0)] {
-      printed = run_command("scene.json --glare {glare} --top 30 --hours 168 {small_frames}").stdout
-      expect listed_nights(printed).size == 30 - lost
-      expect printed.contains("of the sun: {lost} of 30\n")
-      for frame in 0..=4 {
-        expect (captions_of("sky", frame).top_right == "LOST IN THE GLARE") == (lost == 30)
-      }
-    }
-  })
-}
-
-test "a millionth of a degree outside the glare is clear, and nights that are all alike tie"
-    with scenarios {
-  expected = """
-    Rank  Night  Dust tail  Gas tail  From sun
-       1      1      0.00°     1.43°    15.00°
-       2      2      0.00°     1.43°    15.00°
-       3      3      0.00°     1.43°    15.00°
-       4      4      0.00°     1.43°    15.00°
-       5      5      0.00°     1.43°    15.00°
-
-    Nights lost within 14.999999° of the sun: 0 of 30
-    Grains: 2479 released = 0 still tracked + 2479 retired
-    """
-  with_tool(() => {
-    write_file("scene.json", same_circle_json(210.0))
-    expect run_command("scene.json --glare 14.999999 --top 5")
-      == CommandResult { stdout: expected + "\n" }
-  })
 }
 
 fn au_across(frame: Int) -> F64 {

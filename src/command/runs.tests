@@ -1,8 +1,9 @@
-// Runs the command on a scene, and reads back what it printed. The other files in this folder each
-// test one subject in that way.
+// Runs the command on a scene, and reads back what it printed and saved. The other files in this
+// folder each test one subject in that way.
 import json
-import server/scenarios { CommandResult, run_command, write_file }
+import server/scenarios { CommandResult, read_file_bytes, run_command, write_file }
 import /src/main { with_tool }
+import /src/pictures { Captions, Picture }
 import /src/scene { Scene }
 
 // Takes the steps on a new simulated machine, where scene.json holds the scene.
@@ -37,3 +38,30 @@ pub fn listed_nights(outcome: CommandResult) -> List<Int> {
 }
 
 pub fn Row.night(self) -> Int { @cells[1].to_int() else panic("a night has a number") }
+
+// Returns the dust tail, the gas tail and the angle from the sun, in a caption's order.
+pub fn Row.angles(self) -> List<F64> { @cells[2..5].map(cell => degrees_in(cell)) }
+
+fn degrees_in(word: Str) -> F64 {
+  word.strip_suffix("°")?.to_float() else panic("an angle ends in a degree sign")
+}
+
+// A caption must give just these angles. It has them in tenths, where the list has hundredths.
+pub fn expect_angles(caption: Str, listed: [F64]) {
+  shown = caption.words().filter(word => word.ends_with("°"))
+  expect shown.size == listed.size
+  for index, angle in listed { expect angle.is_near(degrees_in(shown[index]), 0.0501) }
+}
+
+// These frames have just enough room for their captions.
+pub const small_frames = "-o show --width 340 --height 40"
+
+// The two functions below read frames that were saved in the folder `show`.
+pub fn picture_of(view: Str, frame: Int) -> Picture {
+  file = read_file_bytes("show/{view}-{frame.zero_pad(4)}.ppm") else panic("a frame is missing")
+  Picture.parse(file)
+}
+
+pub fn captions_of(view: Str, frame: Int, dot: Int = 1) -> Captions {
+  picture_of(view, frame).captions(dot)
+}
