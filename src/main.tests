@@ -1,6 +1,6 @@
 // These tests run the real main on a simulated machine.
 import server/scenarios { CommandResult, read_file, read_file_bytes, run_command, write_file }
-import ./command/runs { captions_of, small_frames }
+import ./command/runs { captions_of, small_frames, tiny_frames }
 import ./pictures { Captions, Picture }
 import ./samples { light_lantern, light_lantern_json, sungrazer_json }
 
@@ -21,26 +21,6 @@ test "a mistake gets a message and an exit code" with scenarios {
     write_file("empty.json", `{}`)
     expect run_command("empty.json")
       == CommandResult { exit_code: 2, stderr: "comet: in the scene: \"nights\": is needed\n" }
-  })
-}
-
-test "frames are saved from the start of the show to its last night" with scenarios {
-  view = each("above", "sky")
-  with_tool(() => {
-    drawing = run_command("scene.json -o show/frames --hours 1440 --width 32 --height 18")
-    expect drawing == run_command("scene.json")
-    for frame in ["0000", "0001", "0002"] {
-      expect read_file_bytes("show/frames/{view}-{frame}.ppm") is some(file)
-        and file.strip_prefix("P6\n32 18\n255\n")?.size == 32 * 18 * 3
-    }
-
-    expect read_file_bytes("show/frames/{view}-0003.ppm") is none
-  })
-}
-
-test "frames that can't be saved fail the command" with scenarios {
-  with_tool(() => {
-    expect run_command("scene.json -o scene.json").exit_code == 1
   })
 }
 
@@ -96,24 +76,6 @@ test "the scene's seed chooses the stars" with scenarios {
 
     expect read_file_bytes("scene/above-0000.ppm") == read_file_bytes("other/above-0000.ppm")
     expect read_file_bytes("scene/sky-0000.ppm") != read_file_bytes("other/sky-0000.ppm")
-  })
-}
-
-test "one frame that can't be saved fails the command, though the others could be" with scenarios {
-  blocked = each("above-0001.ppm", "sky-0002.ppm")
-  with_tool(() => {
-    write_file("show/{blocked}/file", "This makes a folder with the frame's name.")
-    outcome = run_command("scene.json --hours 1440 {small_frames}")
-    expect outcome.exit_code == 1 and outcome.stderr.contains(blocked)
-  })
-}
-
-test "a run replaces frames with the same names, and leaves other files" with scenarios {
-  with_tool(() => {
-    for frame in ["0000", "001"] { write_file("show/sky-{frame}.ppm", "earlier") }
-    expect run_command("scene.json --hours 9999 {small_frames}").exit_code == 0
-    expect captions_of("sky", 0).top_left == "COMET LANTERN, NIGHT 0"
-    expect read_file("show/sky-001.ppm") == "earlier"
   })
 }
 
@@ -180,99 +142,6 @@ const departing_json = `
 
 fn angles_in(line: Str) -> List<F64> {
   line.words().filter_map(word => (try word.strip_suffix("°")).to_float())
-}
-
-const tiny_frames = "--out frames --width 64 --height 36"
-
-fn refusal_of(leftover: Str) -> CommandResult {
-  advice = "Clear the old frames or choose another folder."
-  CommandResult {
-    exit_code: 1,
-    stderr: "comet: the --out folder has {leftover}, which this run wouldn't replace. {advice}\n",
-  }
-}
-
-test "a shorter run is refused a longer run's folder, and leaves it as it was" with scenarios {
-  with_tool(() => {
-    write_file("scene.json", circling_json.replace(`"nights": 2`, `"nights": 4`))
-    expect run_command("scene.json --hours 12 {tiny_frames}").exit_code == 0
-    earlier = List.filled_by(9, frame => read_file_bytes("frames/sky-000{frame}.ppm"))
-    expect run_command("scene.json --hours 24 {tiny_frames}") == refusal_of("above-0005.ppm")
-    expect List.filled_by(9, frame => read_file_bytes("frames/sky-000{frame}.ppm")) == earlier
-    expect run_command("scene.json --hours 12 {tiny_frames}").exit_code == 0
-  })
-}
-
-test "one frame that wouldn't be replaced is enough, however its number is written" with scenarios {
-  leftover = each("sky-0003.ppm", "above-10000.ppm", "sky-00001.ppm", "sky-{"9".repeat(30)}.ppm")
-  with_tool(() => {
-    write_file("scene.json", circling_json.replace(`"lifetime_days": 10`, `"lifetime_days": 0`))
-    write_file("frames/sky-0002.ppm", "old")
-    write_file("frames/{leftover}", "old")
-    expect run_command("scene.json {tiny_frames}") == refusal_of(leftover)
-    expect read_file("frames/sky-0002.ppm") == "old" and read_file("frames/{leftover}") == "old"
-    expect read_file("frames/above-0000.ppm") is none
-  })
-}
-
-test "files that aren't frames, and all that's in folders below, are left alone" with scenarios {
-  expected = """
-    Rank  Night  Dust tail  Gas tail  From sun
-       1      1      0.00°    18.48°    42.88°
-       2      2      0.00°    18.24°    42.75°
-
-    Nights lost within 15° of the sun: 0 of 2
-    Grains: 408 released = 0 still tracked + 408 retired
-    """
-  others = [
-    "sky-final.ppm", "sky-0003.png", "sky-003.ppm", "sky-+0003.ppm", "sky--0003.ppm",
-    "Sky-0003.ppm", "my-sky-0003.ppm", "sky-0003.ppm.bak", "old/sky-0003.ppm", "sky-0004.ppm/file",
-  ]
-
-  with_tool(() => {
-    write_file("scene.json", circling_json.replace(`"lifetime_days": 10`, `"lifetime_days": 0`))
-    write_file("frames/sky-0002.ppm", "old")
-    for name in others { write_file("frames/{name}", "mine") }
-    expect run_command("scene.json {tiny_frames}") == CommandResult { stdout: expected + "\n" }
-    expect read_file_bytes("frames/sky-0002.ppm") is some(frame) and frame.starts_with("P6")
-    for name in others { expect read_file("frames/{name}") == "mine" }
-  })
-}
-
-type FewNights = Int where 1 <= it <= 3
-type SomeHours = Int where 12 <= it <= 80
-type FrameNumber = Int where 0 <= it <= 7
-type Digits = Int where 4 <= it <= 5
-type View = above | sky | dome
-
-test "a run either leaves a folder with only its own frames, or is refused and does nothing" (
-  nights: FewNights,
-  hours: SomeHours,
-  frames: List<(View, FrameNumber, Digits)>,
-  has_site: Bool,
-) with scenarios {
-  earlier = frames.map(((view, number, digits)) => "{view.name}-{number.zero_pad(digits)}.ppm")
-  scene = if has_site { with_site(circling_json, `"latitude_deg": 0`) } else { circling_json }
-  with_tool(() => {
-    write_file("scene.json", scene.replace(`"nights": 2`, "\"nights\": {nights}"))
-    command = "scene.json --hours {hours} --width 4 --height 4"
-    fresh = run_command("{command} --out fresh")
-    expect fresh.exit_code == 0
-
-    for name in earlier { write_file("used/{name}", "old") }
-    outcome = run_command("{command} --out used")
-    leftovers = earlier.filter(name => read_file_bytes("fresh/{name}") is none)
-    if leftovers.is_empty() {
-      expect outcome == fresh
-      for name in earlier {
-        expect read_file_bytes("used/{name}") == read_file_bytes("fresh/{name}")
-      }
-    } else {
-      expect leftovers.any(name => outcome == refusal_of(name))
-      for name in earlier { expect read_file("used/{name}") == "old" }
-      expect earlier.has("above-0000.ppm") or read_file_bytes("used/above-0000.ppm") is none
-    }
-  })
 }
 
 test "too many grains are refused before the folder is, with no list and no frame" with scenarios {
@@ -504,16 +373,6 @@ test "with a site, each frame gets a square dome, which replaces an older one" w
     }
 
     expect read_file_bytes("frames/dome-0003.ppm") is none
-  })
-}
-
-test "a run with no site saves no dome, and is refused a folder that has one" with scenarios {
-  with_tool(() => {
-    write_file("scene.json", circling_json.replace(`"lifetime_days": 10`, `"lifetime_days": 0`))
-    expect run_command("scene.json {tiny_frames}").exit_code == 0
-    expect read_file_bytes("frames/dome-0001.ppm") is none
-    write_file("frames/dome-0001.ppm", "old")
-    expect run_command("scene.json {tiny_frames}") == refusal_of("dome-0001.ppm")
   })
 }
 

@@ -53,6 +53,9 @@ pub fn expect_angles(caption: Str, listed: [F64]) {
   for index, angle in listed { expect angle.is_near(degrees_in(shown[index]), 0.0501) }
 }
 
+// These frames are too small to read, and quick to draw.
+pub const tiny_frames = "--out frames --width 64 --height 36"
+
 // These frames have just enough room for their captions.
 pub const small_frames = "-o show --width 340 --height 40"
 

@@ -44,3 +44,7 @@ pub fn dustless(nights: NightNumber, comet: Orbit, planet: Orbit) -> Scene {
 
   Scene { nights, comet, planet, dust }
 }
+
+pub fn with_lifetime(scene: Scene, lifetime_days: F64) -> Scene {
+  Scene { ..scene, dust: Dust { ..scene.dust, lifetime_days } }
+}
