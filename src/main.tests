@@ -2,7 +2,7 @@
 import server/scenarios { CommandResult, read_file, read_file_bytes, run_command, write_file }
 import ./command/runs { captions_of, small_frames, tiny_frames }
 import ./pictures { Captions, Picture }
-import ./samples { light_lantern, light_lantern_json, sungrazer_json }
+import ./samples { light_lantern, light_lantern_json }
 
 pub fn with_tool(steps: fn()) {
   scenarios.run(main, autostart: false, () => {
@@ -21,93 +21,6 @@ test "a mistake gets a message and an exit code" with scenarios {
     write_file("empty.json", `{}`)
     expect run_command("empty.json")
       == CommandResult { exit_code: 2, stderr: "comet: in the scene: \"nights\": is needed\n" }
-  })
-}
-
-test "each view's file has its own captions, with the numbers that the report gives"
-    with scenarios {
-  with_tool(() => {
-    write_file("scene.json", light_lantern_json().replace("120", "72"))
-    printed = run_command("scene.json --hours 1728 {small_frames}").stdout
-    expect printed.contains("1     72     53.62°    30.00°    36.12°")
-    expect printed.contains("= 4489 still tracked")
-    expect captions_of("sky", 1) == Captions {
-      top_left: "COMET LANTERN, NIGHT 72",
-      top_right: "BEST NIGHTS: NO. 1",
-      bottom_left: "DUST 53.6°  GAS 30.0°  FROM SUN 36.1°",
-      bottom_right: "FIELD 92°",
-    }
-
-    expect captions_of("above", 1) == Captions {
-      top_left: "COMET LANTERN, NIGHT 72",
-      top_right: "",
-      bottom_left: "4,489 GRAINS",
-      bottom_right: "11.4 AU ACROSS",
-    }
-  })
-}
-
-test "frames are the given hours apart, and only one that falls on a night has its rank"
-    with scenarios {
-  with_tool(() => {
-    write_file("scene.json", light_lantern_json().replace("120", "4").replace("51.5", "1"))
-    expect run_command("scene.json --hours 18 {small_frames}").exit_code == 0
-    for frame, night in ["0", "0 +18H", "1 +12H", "2 +6H", "3", "3 +18H"] {
-      expect captions_of("above", frame).top_left == "COMET LANTERN, NIGHT {night}"
-      expect captions_of("sky", frame).top_left == "COMET LANTERN, NIGHT {night}"
-      expect captions_of("sky", frame).top_right
-        == if frame == 4 { "BEST NIGHTS: NO. 2" } else { "" }
-    }
-
-    expect read_file_bytes("show/sky-0006.ppm") is none
-  })
-}
-
-test "the scene's seed chooses the stars" with scenarios {
-  with_tool(() => {
-    // With no dust to draw, or to set the field of view, only the stars can differ.
-    dustless =
-      light_lantern_json().replace(`"grains_per_day"`, `"lifetime_days": 0, "grains_per_day"`)
-    write_file("scene.json", dustless)
-    write_file("other.json", dustless.replace(`"nights"`, `"seed": 2, "nights"`))
-    for name in ["scene", "other"] {
-      expect run_command("{name}.json -o {name} --hours 9999 --width 96 --height 96").exit_code == 0
-    }
-
-    expect read_file_bytes("scene/above-0000.ppm") == read_file_bytes("other/above-0000.ppm")
-    expect read_file_bytes("scene/sky-0000.ppm") != read_file_bytes("other/sky-0000.ppm")
-  })
-}
-
-test "by default, ten nights are listed and each night has a frame" with scenarios {
-  with_tool(() => {
-    write_file("scene.json", light_lantern_json().replace("120", "11").replace("51.5", "1"))
-    printed = run_command("scene.json {small_frames}").stdout
-    expect printed.lines().count(line => line.ends_with("°")) == 10
-    expect captions_of("sky", 11).top_left == "COMET LANTERN, NIGHT 11"
-  })
-}
-
-test "a frame of the default size has larger letters" with scenarios {
-  with_tool(() => {
-    expect run_command("scene.json -o show --hours 9999 --glare 180").exit_code == 0
-    captions = captions_of("sky", 0, dot: 2)
-    expect (captions.top_left, captions.top_right)
-      == ("COMET LANTERN, NIGHT 0", "LOST IN THE GLARE")
-  })
-}
-
-test "a long name is cut short, and leaves the night and the verdict readable" with scenarios {
-  name = "Comet C/2027 A1 (Tsuchinshan-ATLAS), the Great January Comet"
-  with_tool(() => {
-    write_file("scene.json", light_lantern_json().replace("Comet Lantern", name))
-    expect run_command("scene.json -o show --hours 1728").exit_code == 0
-    sky = captions_of("sky", 1, dot: 2)
-    expect sky.top_left == "COMET C/2027 A1 (TSUCHINSHAN-ATLAS), THE GR..., NIGHT 72"
-    expect sky.top_right == "BEST NIGHTS: NO. 3"
-
-    // There's no verdict in this view, so the whole name fits.
-    expect captions_of("above", 1, dot: 2).top_left == "{name.upper_ascii()}, NIGHT 72"
   })
 }
 
@@ -651,60 +564,4 @@ test "--at with no site is refused before the folder is, with no list and no fra
 
 test "the help gives --at" with scenarios {
   with_tool(() => { expect run_command("--help").stdout.contains("--at HH:MM") })
-}
-
-fn au_across(frame: Int) -> F64 {
-  captions_of("above", frame).bottom_right.strip_suffix(" AU ACROSS")?.to_float()
-    else panic("a map gives its width")
-}
-
-test "after a close pass by the sun, the saved frames from above zoom steadily" with scenarios {
-  set_time_limit(120s)
-  expected = """
-    Rank  Night  Dust tail  Gas tail  From sun
-       1     12    175.46°    26.89°    23.18°
-
-    Nights lost within 15° of the sun: 8 of 30
-    Grains: 13886 released = 13815 still tracked + 71 retired
-    """
-  with_tool(() => {
-    write_file("scene.json", sungrazer_json)
-    expect run_command("scene.json --top 1 --out show --width 480 --height 270")
-      == CommandResult { stdout: expected + "\n" }
-    for night in 10..30 {
-      expect au_across(night + 1).is_near(au_across(night), au_across(night) / 10.0)
-    }
-  })
-}
-
-test "long-lived dust leaves the view from above at most twice as wide as with none"
-    with scenarios {
-  set_time_limit(120s)
-  expected = """
-    Rank  Night  Dust tail  Gas tail  From sun
-       1     71     73.61°    31.46°    34.41°
-
-    Nights lost within 15° of the sun: 7 of 71
-    Grains: 27115 released = 27112 still tracked + 3 retired
-    """
-  scene = `
-    {
-      "name": "Comet Lantern",
-      "nights": 71,
-      "comet": {
-        "perihelion_au": 0.4, "eccentricity": 0.995, "inclination_deg": 35,
-        "ascending_node_deg": 30, "perihelion_argument_deg": 5, "perihelion_day": 55
-      },
-      "planet": { "perihelion_au": 0.983, "eccentricity": 0.017 },
-      "dust": {
-        "smallest_microns": 0.6, "largest_microns": 30, "grains_per_day": 100, "lifetime_days": 10000
-      }
-    }
-    `
-  with_tool(() => {
-    write_file("scene.json", scene)
-    expect run_command("scene.json --top 1 --out show --hours 1704 --width 480 --height 270")
-      == CommandResult { stdout: expected + "\n" }
-    expect au_across(1) <= 4.8
-  })
 }

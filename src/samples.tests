@@ -27,18 +27,13 @@ pub fn light_neowise() -> Scene {
 }
 
 // A comet that passes as near the sun as Ikeya-Seki did.
-pub const sungrazer_json = `
-  {
-    "nights": 30,
-    "comet": { "perihelion_au": 0.0078, "eccentricity": 1, "perihelion_day": 5 },
-    "planet": { "perihelion_au": 1, "eccentricity": 0, "perihelion_argument_deg": 90 },
-    "dust": { "smallest_microns": 0.6, "largest_microns": 30, "grains_per_day": 5 }
-  }
-  `
-
 pub fn sungrazer(perihelion_day: F64) -> Scene {
-  scene = json.decode_strict<Scene>(sungrazer_json)
-  Scene { ..scene, comet: Orbit { ..scene.comet, perihelion_day } }
+  Scene {
+    nights: 30,
+    comet: Orbit { perihelion_au: 0.0078, eccentricity: 1.0, perihelion_day },
+    planet: Orbit { perihelion_au: 1.0, eccentricity: 0.0, perihelion_argument_deg: 90.0 },
+    dust: Dust { smallest_microns: 0.6, largest_microns: 30.0, grains_per_day: 5 },
+  }
 }
 
 pub fn snapshot_on(night: Int, scene: Scene = light_lantern()) -> Snapshot {
