@@ -1,6 +1,6 @@
 // These tests run the real main on a simulated machine.
 import server/scenarios { CommandResult, read_file, read_file_bytes, run_command, write_file }
-import ./command/runs { captions_of, small_frames, tiny_frames }
+import ./command/runs { captions_of, small_frames, square_frames, tiny_frames }
 import ./pictures { Captions, Picture }
 import ./samples { light_lantern, light_lantern_json }
 
@@ -125,133 +125,11 @@ fn with_site(scene: Str, fields: Str) -> Text {
   scene.replace(`"nights"`, `"site": {` + fields + `}, "nights"`)
 }
 
-test "from a site, the list says when and where to look, in the evening or the morning"
-    with scenarios {
-  expected = """
-    Rank  Night  Dust tail  Gas tail  From sun   Time  Altitude  Azimuth  Minutes
-       1     78      0.00°    31.70°    28.96°  21:56    16.90°     332°      249
-       2     79      0.00°    31.63°    30.46°  21:54    18.37°     329°      253
-       3     77      0.00°    31.57°    27.57°  21:58    15.34°     334°      245
-       4     80      0.00°    31.36°    32.09°  21:52    19.75°     325°      257
-       5     76      0.00°    31.27°    26.31°  22:00    13.72°     337°      241
-       6     81      0.00°    30.90°    33.81°  21:49    21.09°     322°      263
-       7     75      0.00°    30.80°    25.16°  22:02    12.05°     339°      237
-       8     82      0.00°    30.26°    35.62°  21:47    22.21°     318°      267
-       9     74      0.00°    30.17°    24.09°  01:56    11.44°      22°      233
-      10     83      0.00°    29.45°    37.49°  21:45    23.17°     315°      271
-      11     73      0.00°    29.38°    23.11°  01:54    10.88°      24°      229
-      12     84      0.00°    28.49°    39.38°  21:42    24.08°     311°      277
-
-    Nights lost within 15° of the sun: 19 of 110
-    Other nights out of sight: 48 of 110
-    Grains: 32796 released = 0 still tracked + 32796 retired
-    """
-  with_tool(() => {
-    write_file("scene.json", with_site(neowise_json, `"latitude_deg": 52`))
-    expect run_command("scene.json --top 12") == CommandResult { stdout: expected + "\n" }
-  })
-}
-
-test "McNaught can't be seen from 52° north, and a night in the glare counts only as that"
-    with scenarios {
-  expected = """
-    No night can be recommended.
-
-    Nights lost within 15° of the sun: 36 of 90
-    Other nights out of sight: 54 of 90
-    Grains: 47399 released = 0 still tracked + 47399 retired
-    """
-  with_tool(() => {
-    write_file("scene.json", with_site(mcnaught_json, `"latitude_deg": 52`))
-    expect run_command("scene.json") == CommandResult { stdout: expected + "\n" }
-  })
-}
-
-test "a southern site has its own limits for the dark and the head's height" with scenarios {
-  expected = """
-    Rank  Night  Dust tail  Gas tail  From sun   Time  Altitude  Azimuth  Minutes
-       1     64      0.00°    11.52°    37.05°  20:25    10.45°     210°        5
-       2     65      0.00°    10.92°    37.87°  20:24    10.79°     210°        8
-       3     66      0.00°    10.36°    38.66°  20:23    11.10°     209°       11
-
-    Nights lost within 20° of the sun: 50 of 90
-    Other nights out of sight: 13 of 90
-    Grains: 47399 released = 0 still tracked + 47399 retired
-    """
-  with_tool(() => {
-    write_file(
-      "scene.json",
-      with_site(mcnaught_json, `"latitude_deg": -34, "dark_deg": 18, "lowest_deg": 10`),
-    )
-    expect run_command("scene.json --glare 20 --top 3") == CommandResult { stdout: expected + "\n" }
-  })
-}
-
-test "a planet may be tilted past its side" with scenarios {
-  expected = """
-    Rank  Night  Dust tail  Gas tail  From sun   Time  Altitude  Azimuth  Minutes
-       1     57      0.00°    63.53°    72.83°  04:54    59.35°      58°      265
-       2     58      0.00°    62.62°    67.12°  04:52    52.86°      55°      243
-       3     56      0.00°    62.49°    80.38°  04:56    67.86°      65°      290
-       4     59      0.00°    60.58°    62.65°  04:51    48.05°      54°      226
-       5     55      0.00°    58.54°    90.43°  04:57    78.07°      87°      318
-       6     60      0.00°    57.95°    59.04°  04:49    44.07°      52°      210
-       7     61      0.00°    55.09°    56.01°  04:47    40.83°      52°      196
-       8     62      0.00°    52.25°    53.41°  04:45    38.12°      51°      184
-
-    Nights lost within 15° of the sun: 13 of 120
-    Other nights out of sight: 23 of 120
-    Grains: 38718 released = 0 still tracked + 38718 retired
-    """
-  with_tool(() => {
-    write_file("scene.json", with_site(hyakutake_json, `"latitude_deg": 20, "tilt_deg": 98`))
-    expect run_command("scene.json --top 8") == CommandResult { stdout: expected + "\n" }
-  })
-}
-
 test "a site that's out of range is refused" with scenarios {
   stderr = "comet: in the scene: \"site.latitude_deg\": must be -89 to 89\n"
   with_tool(() => {
     write_file("scene.json", with_site(circling_json, `"latitude_deg": 89.5`))
     expect run_command("scene.json") == CommandResult { exit_code: 2, stderr }
-  })
-}
-
-test "dust below the horizon is tracked, but isn't part of the tail in the list or a frame"
-    with scenarios {
-  expected = """
-    Rank  Night  Dust tail  Gas tail  From sun   Time  Altitude  Azimuth  Minutes
-       1      1      3.17°    41.92°    24.43°  05:07     1.88°      75°        4
-
-    Nights lost within 15° of the sun: 0 of 1
-    Other nights out of sight: 0 of 1
-    Grains: 310116 released = 308908 still tracked + 1208 retired
-    """
-  with_tool(() => {
-    write_file("scene.json", with_site(departing_json, `"latitude_deg": -22, "lowest_deg": 1`))
-    expect run_command("scene.json {small_frames}") == CommandResult { stdout: expected + "\n" }
-    expect captions_of("sky", 1).bottom_left == "DUST 3.2°  GAS 41.9°  FROM SUN 24.4°"
-  })
-}
-
-const square_frames = "-o show --width 540 --height 540"
-
-test "a frame says that it's out of sight, unless it's lost in the glare" with scenarios {
-  // McNaught is in the glare on night 43, and at its best from the south on night 64.
-  (latitude, hours, verdict) = each(
-    (52, 43 * 24, "LOST IN THE GLARE"),
-    (52, 64 * 24, "OUT OF SIGHT"),
-    (52, 64 * 24 + 12, "OUT OF SIGHT"),
-    (-34, 63 * 24, "OUT OF SIGHT"),
-    (-34, 63 * 24 + 20, ""),
-    (-34, 64 * 24, "BEST NIGHTS: NO. 1"),
-  )
-
-  site = "\"latitude_deg\": {latitude}, \"dark_deg\": 18, \"lowest_deg\": 10.3"
-  with_tool(() => {
-    write_file("scene.json", with_site(mcnaught_json, site))
-    expect run_command("scene.json --hours {hours} {square_frames}").exit_code == 0
-    for view in ["sky", "dome"] { expect captions_of(view, 1).top_right == verdict }
   })
 }
 

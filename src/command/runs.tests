@@ -59,6 +59,9 @@ pub const tiny_frames = "--out frames --width 64 --height 36"
 // These frames have just enough room for their captions.
 pub const small_frames = "-o show --width 340 --height 40"
 
+// These frames have a dome that's just large enough for its captions to clear the circle.
+pub const square_frames = "-o show --width 540 --height 540"
+
 // The two functions below read frames that were saved in the folder `show`.
 pub fn picture_of(view: Str, frame: Int) -> Picture {
   file = read_file_bytes("show/{view}-{frame.zero_pad(4)}.ppm") else panic("a frame is missing")

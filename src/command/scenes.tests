@@ -1,7 +1,9 @@
 // The scenes that the command's tests share. Lantern and the sungrazer are in ../samples.tests.
 import /src/nucleus { Dust }
 import /src/orbit { Orbit }
+import /src/samples { light_neowise }
 import /src/scene { NightNumber, Scene }
+import /src/site { Site }
 
 const one_au_circle = Orbit { perihelion_au: 1.0, eccentricity: 0.0 }
 
@@ -47,4 +49,39 @@ pub fn dustless(nights: NightNumber, comet: Orbit, planet: Orbit) -> Scene {
 
 pub fn with_lifetime(scene: Scene, lifetime_days: F64) -> Scene {
   Scene { ..scene, dust: Dust { ..scene.dust, lifetime_days } }
+}
+
+// The real comets below have no dust to measure, and are seen from the Earth.
+pub fn neowise(site: Site?) -> Scene {
+  example = light_neowise()
+  Scene { ..dustless(example.nights, example.comet, example.planet), site }
+}
+
+fn earth(perihelion_day: F64) -> Orbit { Orbit { ..light_neowise().planet, perihelion_day } }
+
+pub fn mcnaught(site: Site) -> Scene {
+  comet = Orbit {
+    perihelion_au: 0.1707,
+    eccentricity: 1.0,
+    inclination_deg: 77.84,
+    ascending_node_deg: 267.41,
+    perihelion_argument_deg: 155.97,
+    perihelion_day: 42.8,
+  }
+
+  Scene { ..dustless(90, comet, earth(perihelion_day: 33.5)), site }
+}
+
+// It races past the planet from about night 51 to night 57.
+pub fn hyakutake(site: Site) -> Scene {
+  comet = Orbit {
+    perihelion_au: 0.2302,
+    eccentricity: 0.9999,
+    inclination_deg: 124.92,
+    ascending_node_deg: 188.05,
+    perihelion_argument_deg: 130.17,
+    perihelion_day: 90.4,
+  }
+
+  Scene { ..dustless(120, comet, earth(perihelion_day: -28.5)), site }
 }
