@@ -1,7 +1,6 @@
 // These tests run the real main on a simulated machine.
 import server/scenarios { CommandResult, read_file, read_file_bytes, run_command, write_file }
-import ./command/runs { captions_of, small_frames, square_frames, tiny_frames }
-import ./pictures { Captions, Picture }
+import ./command/runs { captions_of, small_frames, square_frames }
 import ./samples { light_lantern, light_lantern_json }
 
 pub fn with_tool(steps: fn()) {
@@ -52,10 +51,6 @@ const departing_json = `
     }
   }
   `
-
-fn angles_in(line: Str) -> List<F64> {
-  line.words().filter_map(word => (try word.strip_suffix("°")).to_float())
-}
 
 test "too many grains are refused before the folder is, with no list and no frame" with scenarios {
   // The steady release is 2,448 grains, so that outburst makes one too many.
@@ -112,15 +107,6 @@ const mcnaught_json = real_comet_json(
   33.5,
 )
 
-const hyakutake_json = real_comet_json(
-  120,
-  `
-    "perihelion_au": 0.2302, "eccentricity": 0.9999, "inclination_deg": 124.92,
-    "ascending_node_deg": 188.05, "perihelion_argument_deg": 130.17, "perihelion_day": 90.4
-    `,
-  -28.5,
-)
-
 fn with_site(scene: Str, fields: Str) -> Text {
   scene.replace(`"nights"`, `"site": {` + fields + `}, "nights"`)
 }
@@ -130,90 +116,6 @@ test "a site that's out of range is refused" with scenarios {
   with_tool(() => {
     write_file("scene.json", with_site(circling_json, `"latitude_deg": 89.5`))
     expect run_command("scene.json") == CommandResult { exit_code: 2, stderr }
-  })
-}
-
-const hale_bopp_json = real_comet_json(
-  180,
-  `
-    "perihelion_au": 0.914, "eccentricity": 0.995, "inclination_deg": 89.43,
-    "ascending_node_deg": 282.47, "perihelion_argument_deg": 130.59, "perihelion_day": 90.1
-    `,
-  2.0,
-)
-
-test "with a site, each frame gets a square dome, which replaces an older one" with scenarios {
-  expected = """
-    Rank  Night  Dust tail  Gas tail  From sun   Time  Altitude  Azimuth  Minutes
-       1     83      0.00°     7.76°    44.32°  19:17    23.15°     313°      316
-       2     82      0.00°     7.76°    44.53°  19:15    22.55°     313°      319
-       3     84      0.00°     7.75°    44.09°  19:18    23.85°     312°      313
-
-    Nights lost within 15° of the sun: 0 of 180
-    Other nights out of sight: 48 of 180
-    Grains: 13166 released = 0 still tracked + 13166 retired
-    """
-  with_tool(() => {
-    write_file("scene.json", with_site(hale_bopp_json, `"latitude_deg": 45`))
-    write_file("frames/dome-0002.ppm", "old")
-    expect run_command("scene.json --top 3 --hours 2160 {tiny_frames}")
-      == CommandResult { stdout: expected + "\n" }
-    for frame in 0..=2 {
-      expect read_file_bytes("frames/dome-000{frame}.ppm") is some(file)
-        and file.strip_prefix("P6\n36 36\n255\n")?.size == 36 * 36 * 3
-    }
-
-    expect read_file_bytes("frames/dome-0003.ppm") is none
-  })
-}
-
-test "a night's dome agrees with its row of the list" with scenarios {
-  (scene, site) = each(
-    (light_lantern_json(), `"latitude_deg": 35`),
-    (neowise_json, `"latitude_deg": 52`),
-    (mcnaught_json, `"latitude_deg": -34`),
-    (hyakutake_json, `"latitude_deg": 20, "tilt_deg": 98`),
-  )
-
-  rank = each(1, 9)
-  with_tool(() => {
-    write_file("scene.json", with_site(scene, site))
-    row = run_command("scene.json").stdout.lines()[rank]
-    [_, night, _, _, _, time, ..] = row.words().list() else panic("a row has a time")
-    [dust, gas, _, altitude, azimuth] = angles_in(row) else panic("a row has five angles")
-    hours = 24 * (night.to_int() else panic("a night has a number"))
-    expect run_command("scene.json --hours {hours} {square_frames}").exit_code == 0
-
-    (sky, dome) = (captions_of("sky", 1), captions_of("dome", 1))
-    expect dome.top_left == sky.top_left and dome.top_left.ends_with(", NIGHT {night}")
-    expect dome.top_right == "BEST NIGHTS: NO. {rank}" and dome.bottom_right == time
-    expect sky.bottom_left.starts_with(dome.bottom_left)
-    lengths = angles_in(dome.bottom_left)
-    expect lengths[0].is_near(dust, 0.0501) and lengths[1].is_near(gas, 0.0501)
-
-    picture = Picture.parse(read_file_bytes("show/dome-0001.ppm") else panic("a frame is missing"))
-    expect picture.color(picture.dome_place(altitude, azimuth)).all(level => level > 235)
-  })
-}
-
-test "frame 0000 and a frame between nights have the time of a night that fell then"
-    with scenarios {
-  // Hyakutake races past the planet, so its time changes from one frame to the next.
-  passing = with_site(hyakutake_json.replace("120", "1"), `"latitude_deg": 40`)
-  with_tool(() => {
-    write_file("scene.json", passing.replace("90.4", "38.5").replace("-28.5", "-80.5"))
-    expect run_command("scene.json --hours 12 {square_frames}").exit_code == 0
-    times = List.filled_by(3, frame => captions_of("dome", frame).bottom_right)
-    expect Set.of(times).size == 3
-
-    for frame, time in times {
-      earlier = 1.0 - F64(frame) / 2.0
-      write_file(
-        "earlier.json",
-        passing.replace("90.4", "{38.5 + earlier}").replace("-28.5", "{earlier - 80.5}"),
-      )
-      expect run_command("earlier.json").stdout.lines()[1].words().get(5) == time
-    }
   })
 }
 
@@ -356,51 +258,6 @@ test "the horizon at --at cuts the dust tail, in the list and in every caption" 
       == "   1      1      3.17°    41.92°    24.43°  05:07     1.88°      75°       61"
     expect captions_of("sky", 1).bottom_left == "DUST 3.2°  GAS 41.9°  FROM SUN 24.4°"
     expect captions_of("dome", 1).bottom_left == "DUST 3.2°  GAS 41.9°"
-  })
-}
-
-// Hyakutake races past the planet in these six nights, which start `delay` days later.
-fn hyakutake_passing(delay: F64 = 0.0) -> Text {
-  part = hyakutake_json
-    .replace("120", "6")
-    .replace("90.4", "{39.4 + delay}")
-    .replace("-28.5", "{delay - 79.5}")
-  with_site(part, `"latitude_deg": 40`)
-}
-
-test "every dome shows the sky at --at, even frame 0000 and one between nights" with scenarios {
-  expected = """
-    Rank  Night  Dust tail  Gas tail  From sun   Time  Altitude  Azimuth  Minutes
-       1      6      0.00°    63.53°    72.83°  00:00    24.63°     342°      569
-       2      5      0.00°    62.49°    80.38°  00:00    32.59°     346°      571
-       3      4      0.00°    58.54°    90.43°  00:00    43.03°     353°      575
-       4      3      0.00°    51.12°   103.20°  00:00    55.44°       7°      577
-       5      2      0.00°    41.29°   117.22°  00:00    65.33°      39°      579
-       6      1      0.00°    32.04°   129.06°  00:00    64.37°      81°      583
-
-    Nights lost within 15° of the sun: 0 of 6
-    Other nights out of sight: 0 of 6
-    Grains: 571 released = 0 still tracked + 571 retired
-    """
-  with_tool(() => {
-    write_file("scene.json", hyakutake_passing())
-    expect run_command("scene.json --at 00:00 --out show --hours 60 --width 540")
-      == CommandResult { stdout: expected + "\n" }
-    for view in ["above", "sky", "dome"] {
-      expect read_file_bytes("show/{view}-0002.ppm") is not none
-      expect read_file_bytes("show/{view}-0003.ppm") is none
-    }
-
-    for frame in 0..=2 {
-      // In this show the frame's moment is night 6, which is the best.
-      write_file("moved.json", hyakutake_passing(6.0 - 2.5 * F64(frame)))
-      row = run_command("moved.json --at 00:00").stdout.lines()[1]
-      [_, _, _, altitude, azimuth] = angles_in(row) else panic("a row has five angles")
-      dome =
-        Picture.parse(read_file_bytes("show/dome-000{frame}.ppm") else panic("a frame is missing"))
-      expect dome.captions(1).bottom_right == "00:00"
-      expect dome.color(dome.dome_place(altitude, azimuth)).all(level => level > 235)
-    }
   })
 }
 

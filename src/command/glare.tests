@@ -73,7 +73,8 @@ test "wherever the glare cuts the tail, a night's frame gives the same angles as
   dust = Dust { ..departing.dust, grains_per_day: 5, lifetime_days }
   with_scene(Scene { ..departing, dust }, () => {
     row = rows_of(run_scene("--glare {glare} --hours {24 / per_day} {small_frames}"))[0]
-    expect_angles(captions_of("sky", per_day).bottom_left, row.angles())
+    caption = captions_of("sky", per_day).bottom_left
+    expect_angles(caption, [row.dust_tail(), row.gas_tail(), row.from_sun()])
   })
 }
 

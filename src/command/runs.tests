@@ -38,9 +38,14 @@ pub fn listed_nights(outcome: CommandResult) -> List<Int> {
 }
 
 pub fn Row.night(self) -> Int { @cells[1].to_int() else panic("a night has a number") }
+pub fn Row.dust_tail(self) -> F64 { degrees_in(@cells[2]) }
+pub fn Row.gas_tail(self) -> F64 { degrees_in(@cells[3]) }
+pub fn Row.from_sun(self) -> F64 { degrees_in(@cells[4]) }
 
-// Returns the dust tail, the gas tail and the angle from the sun, in a caption's order.
-pub fn Row.angles(self) -> List<F64> { @cells[2..5].map(cell => degrees_in(cell)) }
+// A row has these only if the scene has a site.
+pub fn Row.time(self) -> Str { @cells[5] }
+pub fn Row.altitude(self) -> F64 { degrees_in(@cells[6]) }
+pub fn Row.azimuth(self) -> F64 { degrees_in(@cells[7]) }
 
 fn degrees_in(word: Str) -> F64 {
   word.strip_suffix("°")?.to_float() else panic("an angle ends in a degree sign")

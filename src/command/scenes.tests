@@ -51,6 +51,13 @@ pub fn with_lifetime(scene: Scene, lifetime_days: F64) -> Scene {
   Scene { ..scene, dust: Dust { ..scene.dust, lifetime_days } }
 }
 
+// Returns the part of a show that opens on `from_day`. The scene mustn't have outbursts.
+pub fn excerpt(scene: Scene, from_day: F64, nights: NightNumber) -> Scene {
+  comet = Orbit { ..scene.comet, perihelion_day: scene.comet.perihelion_day - from_day }
+  planet = Orbit { ..scene.planet, perihelion_day: scene.planet.perihelion_day - from_day }
+  Scene { ..scene, nights, comet, planet }
+}
+
 // The real comets below have no dust to measure, and are seen from the Earth.
 pub fn neowise(site: Site?) -> Scene {
   example = light_neowise()
@@ -84,4 +91,17 @@ pub fn hyakutake(site: Site) -> Scene {
   }
 
   Scene { ..dustless(120, comet, earth(perihelion_day: -28.5)), site }
+}
+
+pub fn hale_bopp(site: Site) -> Scene {
+  comet = Orbit {
+    perihelion_au: 0.914,
+    eccentricity: 0.995,
+    inclination_deg: 89.43,
+    ascending_node_deg: 282.47,
+    perihelion_argument_deg: 130.59,
+    perihelion_day: 90.1,
+  }
+
+  Scene { ..dustless(180, comet, earth(perihelion_day: 2.0)), site }
 }
