@@ -1,108 +1,58 @@
-// These tests run the real main on a simulated machine.
-import server/scenarios { CommandResult, read_file, read_file_bytes, run_command, write_file }
-import ./samples { light_lantern, light_lantern_json }
+// These tests run the real main on a simulated machine, with a wrong command line or scene. Those
+// in command/ try the runs that get further.
+import server/scenarios { CommandResult, read_file_bytes, run_command, write_file }
+import ./command/runs { run_scene, with_scene }
+import ./command/scenes { circling, neowise }
+import ./nucleus { Dust, Outburst }
+import ./samples { with_field }
+import ./site { Site }
 
-pub fn with_tool(steps: fn()) {
-  scenarios.run(main, autostart: false, () => {
-    write_file("scene.json", light_lantern_json())
-    steps()
-  })
+with scenarios
+
+// Only this file can name main.
+pub fn with_tool(steps: fn()) { scenarios.run(main, autostart: false, steps) }
+
+fn refusal(exit_code: Int, message: Str) -> CommandResult {
+  CommandResult { exit_code, stderr: "comet: {message}\n" }
 }
 
-test "a mistake gets a message and an exit code" with scenarios {
-  with_tool(() => {
-    expect run_command("x")
-      == CommandResult { exit_code: 1, stderr: "comet: \"x\": no such file or folder\n" }
-    expect run_command("scene.json --glare 181")
-      == CommandResult { exit_code: 2, stderr: "comet: --glare: must be 0 to 180 (see --help)\n" }
+test "a mistake gets a message and an exit code" {
+  with_scene(circling, () => {
+    expect run_command("x") == refusal(1, `"x": no such file or folder`)
+    expect run_scene("--glare 181") == refusal(2, "--glare: must be 0 to 180 (see --help)")
 
     write_file("empty.json", `{}`)
-    expect run_command("empty.json")
-      == CommandResult { exit_code: 2, stderr: "comet: in the scene: \"nights\": is needed\n" }
+    expect run_command("empty.json") == refusal(2, `in the scene: "nights": is needed`)
   })
 }
 
-// The comet circles at 0.7 AU, where it releases 204.08 grains a day.
-const circling_json = `
-  {
-    "nights": 2,
-    "comet": { "perihelion_au": 0.7, "eccentricity": 0, "perihelion_argument_deg": 60 },
-    "planet": { "perihelion_au": 1, "eccentricity": 0 },
-    "dust": {
-      "smallest_microns": 10, "largest_microns": 10,
-      "grains_per_day": 100, "speed_m_s": 0, "lifetime_days": 10
-    }
-  }
-  `
+test "a site that's out of range is refused" {
+  with_tool(() => {
+    write_file("scene.json", with_field(json.encode(circling), "site.latitude_deg", "89.5"))
+    expect run_scene() == refusal(2, `in the scene: "site.latitude_deg": must be -89 to 89`)
+  })
+}
 
-test "too many grains are refused before the folder is, with no list and no frame" with scenarios {
+test "too many grains are refused before the folder is, with no list and no frame" {
   // The steady release is 2,448 grains, so that outburst makes one too many.
   scene = each(
-    circling_json.replace(": 100,", ": 1000000000,"),
-    circling_json.replace(`"nights"`, `"outbursts": [{ "day": 1, "grains": 19997553 }], "nights"`),
+    Scene { ..circling, dust: Dust { ..circling.dust, grains_per_day: 1_000_000_000 } },
+    Scene { ..circling, outbursts: [Outburst { day: 1.0, grains: 19_997_553 }] },
   )
 
-  stderr = "comet: in the scene: more than 20000000 grains would be released. "
-    + "Reduce grains_per_day, lifetime_days or the outbursts.\n"
-  with_tool(() => {
-    write_file("scene.json", scene)
+  message = "in the scene: more than 20000000 grains would be released. "
+    + "Reduce grains_per_day, lifetime_days or the outbursts."
+  with_scene(scene, () => {
     write_file("frames/sky-0003.ppm", "old")
     for options in ["", "--out frames", "--out fresh"] {
-      expect run_command("scene.json {options}") == CommandResult { exit_code: 2, stderr }
+      expect run_scene(options) == refusal(2, message)
     }
 
     expect read_file_bytes("fresh/above-0000.ppm") is none
   })
 }
 
-// A real comet with no dust to measure, seen from the Earth.
-fn real_comet_json(nights: Int, orbit: Str, earth_perihelion_day: F64) -> Text {
-  """
-    \{
-      "nights": {nights},
-      "comet": \{ {orbit} },
-      "planet": \{
-        "perihelion_au": 0.9833, "eccentricity": 0.0167, "perihelion_argument_deg": 102.9,
-        "perihelion_day": {earth_perihelion_day}
-      },
-      "dust": \{
-        "smallest_microns": 10, "largest_microns": 10, "grains_per_day": 100, "lifetime_days": 0
-      }
-    }
-    """
-}
-
-const neowise_json = real_comet_json(
-  110,
-  `
-    "perihelion_au": 0.2947, "eccentricity": 0.9992, "inclination_deg": 128.94,
-    "ascending_node_deg": 61.01, "perihelion_argument_deg": 37.28, "perihelion_day": 63.68
-    `,
-  -117.5,
-)
-
-fn with_site(scene: Str, fields: Str) -> Text {
-  scene.replace(`"nights"`, `"site": {` + fields + `}, "nights"`)
-}
-
-test "a site that's out of range is refused" with scenarios {
-  stderr = "comet: in the scene: \"site.latitude_deg\": must be -89 to 89\n"
-  with_tool(() => {
-    write_file("scene.json", with_site(circling_json, `"latitude_deg": 89.5`))
-    expect run_command("scene.json") == CommandResult { exit_code: 2, stderr }
-  })
-}
-
-// Some nights of NEOWISE's show, which has those perihelia on days 63.68 and -117.5.
-fn neowise_part(nights: Int, comet_day: F64, earth_day: F64, latitude: Int = 52) -> Text {
-  part = neowise_json
-    .replace("110", "{nights}")
-    .replace("63.68", "{comet_day}")
-    .replace("-117.5", "{earth_day}")
-  with_site(part, "\"latitude_deg\": {latitude}")
-}
-
-test "a time that isn't HH:MM, from 00:00 to 23:59, is a wrong option" with scenarios {
+test "a time that isn't HH:MM, from 00:00 to 23:59, is a wrong option" {
   time = each(
     "24:00",
     "9:30",
@@ -117,27 +67,24 @@ test "a time that isn't HH:MM, from 00:00 to 23:59, is a wrong option" with scen
     "２２:３０",
     "",
   )
-  stderr = "comet: --at must be HH:MM, from 00:00 to 23:59 (see --help)\n"
-  with_tool(() => {
-    write_file("scene.json", neowise_part(12, -11.32, -192.5))
-    expect run_command("scene.json --at={time}") == CommandResult { exit_code: 2, stderr }
+
+  with_scene(neowise(Site { latitude_deg: 52.0 }), () => {
+    expect run_scene("--at={time}")
+      == refusal(2, "--at must be HH:MM, from 00:00 to 23:59 (see --help)")
   })
 }
 
-test "--at with no site is refused before the folder is, with no list and no frame" with scenarios {
-  stderr = "comet: --at needs a scene that has a site\n"
-  with_tool(() => {
-    write_file("scene.json", neowise_json)
+test "--at with no site is refused before the folder is, with no list and no frame" {
+  with_scene(neowise(site: none), () => {
     write_file("used/dome-0000.ppm", "old")
     for options in ["", "--out used", "--out frames"] {
-      expect run_command("scene.json --at 22:30 {options}")
-        == CommandResult { exit_code: 2, stderr }
+      expect run_scene("--at 22:30 {options}") == refusal(2, "--at needs a scene that has a site")
     }
 
     expect read_file_bytes("frames/above-0000.ppm") is none
   })
 }
 
-test "the help gives --at" with scenarios {
+test "the help gives --at" {
   with_tool(() => { expect run_command("--help").stdout.contains("--at HH:MM") })
 }

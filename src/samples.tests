@@ -26,6 +26,14 @@ pub fn light_neowise() -> Scene {
   Scene { ..scene, dust: Dust { ..scene.dust, grains_per_day: 20 } }
 }
 
+// Sets a field such as `comet.eccentricity` in a scene's JSON. The value is JSON too, so it can be
+// one that no Scene holds.
+pub fn with_field(source: Str, path: Str, value: Str) -> Text {
+  var tree = json.parse(source).tree()
+  if not tree.put_at(path.split('.').list(), json.parse(value).tree()) { panic("no such field") }
+  tree.json()
+}
+
 // A comet that passes as near the sun as Ikeya-Seki did.
 pub fn sungrazer(perihelion_day: F64) -> Scene {
   Scene {
