@@ -3,27 +3,25 @@ import json
 import ./camera { Camera }
 import ./canvas { Canvas, Light }
 import ./geometry { Vector }
-import ./nucleus { Dust }
+import ./nucleus { Dust, Outburst }
 import ./orbit { Orbit }
 import ./scene { Scene }
 import ./simulation { Simulation, Snapshot }
 
-const lantern_json: Str = embed "../examples/lantern.json"
+pub const lantern_json: Str = embed "../examples/lantern.json"
+pub const neowise_json: Str = embed "../examples/neowise.json"
 
-// The example, with a hundredth of its grains.
-pub fn light_lantern_json() -> Text {
-  lantern_json.replace("50000", "500").replace(": 30 }", `: 30, "grains_per_day": 20 }`)
-}
+pub fn light_lantern() -> Scene { lightened(lantern_json) }
+pub fn light_neowise() -> Scene { lightened(neowise_json) }
 
-// Scene.parse would count its grains again at every call.
-pub fn light_lantern() -> Scene { json.decode_strict<Scene>(light_lantern_json()) }
-
-const neowise_json: Str = embed "../examples/neowise.json"
-
-// The other example, also with a hundredth of its grains.
-pub fn light_neowise() -> Scene {
-  scene = json.decode_strict<Scene>(neowise_json)
-  Scene { ..scene, dust: Dust { ..scene.dust, grains_per_day: 20 } }
+// Returns an example with a hundredth of its grains.
+fn lightened(source: Str) -> Scene {
+  scene = json.decode_strict<Scene>(source)  // Scene.parse would count its grains at every call.
+  Scene {
+    ..scene,
+    dust: Dust { ..scene.dust, grains_per_day: scene.dust.grains_per_day / 100 },
+    outbursts: scene.outbursts.map(burst => Outburst { ..burst, grains: burst.grains / 100 }),
+  }
 }
 
 // Sets a field such as `comet.eccentricity` in a scene's JSON. The value is JSON too, so it can be

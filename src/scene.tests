@@ -1,29 +1,29 @@
-import ./samples { light_lantern, light_lantern_json }
+import ./samples { lantern_json, light_lantern, neowise_json, with_field }
 import ./survey { Survey }
 
-const lantern: Str = embed "../examples/lantern.json"
-const neowise: Str = embed "../examples/neowise.json"
-
-fn refusal(good: Str, bad: Str) -> Text {
-  _ = Scene.parse(lantern.replace(good, bad)) catch e { return "{e}" }
+fn outcome_of(source: Str) -> Text {
+  _ = Scene.parse(source) catch e { return "{e}" }
   "accepted"
 }
 
+fn refusal(field: Str, value: Str) -> Text { outcome_of(with_field(lantern_json, field, value)) }
+
 test "the example is read, with defaults for what it leaves out" {
-  scene = Scene.parse(lantern)
+  scene = Scene.parse(lantern_json)
   expect scene.planet == Orbit { perihelion_au: 0.983, eccentricity: 0.017 }
   expect scene.outbursts == [Outburst { day: 51.5, grains: 50_000, speed_m_s: 600.0 }]
   expect scene.dust.grains_per_day == 2000
 }
 
 test "a mistake is refused, and the message says where it is" {
-  expect refusal("0.4", "0.001") == `"comet.perihelion_au": must be 0.005 to 1000`
-  expect refusal("0.017", "-1") == `"planet.eccentricity": must be 0 to 10`
-  expect refusal("120", "0") == `"nights": must be 1 to 100000`
-  expect refusal("0.6", "31") == `"dust": smallest_microns is above largest_microns`
-  expect refusal("51.5", "120") == "each outburst's day must come before the last night"
-  expect refusal("51.5", "-0.5") == `"outbursts[0].day": must be 0 to 100000`
-  expect refusal("inclination_deg", "tilt")
+  expect refusal("comet.perihelion_au", "0.001") == `"comet.perihelion_au": must be 0.005 to 1000`
+  expect refusal("planet.eccentricity", "-1") == `"planet.eccentricity": must be 0 to 10`
+  expect refusal("nights", "0") == `"nights": must be 1 to 100000`
+  expect refusal("dust.smallest_microns", "31")
+    == `"dust": smallest_microns is above largest_microns`
+  expect refusal("outbursts.0.day", "120") == "each outburst's day must come before the last night"
+  expect refusal("outbursts.0.day", "-0.5") == `"outbursts[0].day": must be 0 to 100000`
+  expect outcome_of(lantern_json.replace("inclination_deg", "tilt"))
     == `"comet": line 7: the name at column 5 isn't allowed here`
 }
 
@@ -35,15 +35,15 @@ test "a seed has the range that README.md gives" {
     ("9223372036854775808", `"seed": is out of range`),
   )
 
-  expect refusal(`"nights"`, "\"seed\": {seed}, \"nights\"") == outcome
+  expect refusal("seed", seed) == outcome
 }
 
 test "the example with a site is read, with the site's defaults" {
-  expect Scene.parse(neowise).site
+  expect Scene.parse(neowise_json).site
     == Site { latitude_deg: 52.0, tilt_deg: 23.44, dark_deg: 12.0, lowest_deg: 5.0 }
 }
 
-fn site_refusal(fields: Str) -> Text { refusal(`"nights"`, `"site": {` + fields + `}, "nights"`) }
+fn site_refusal(fields: Str) -> Text { refusal("site", `{` + fields + `}`) }
 
 test "a site is checked like the other parts" {
   expect site_refusal("") == `"site.latitude_deg": is needed`
@@ -57,16 +57,17 @@ test "a site is checked like the other parts" {
 }
 
 test "an outburst at the very end of the show is either released or refused" {
-  late = Scene.parse(light_lantern_json().replace("51.5", "119.99998"))
+  late = Scene.parse(with_field(json.encode(light_lantern()), "outbursts.0.day", "119.99998"))
   expect Survey.of(late, 0.0).released == Survey.of(light_lantern(), 0.0).released
 
   // This rounds up to the last night's own second.
-  expect refusal("51.5", "119.99999") == "each outburst's day must come before the last night"
+  expect refusal("outbursts.0.day", "119.99999")
+    == "each outburst's day must come before the last night"
 }
 
 test "the defaults are those in README.md" {
-  scene =
-    Scene.parse(lantern.replace(`"name": "Comet Lantern",`, "").replace(`, "speed_m_s": 600`, ""))
+  nameless = lantern_json.replace(`"name": "Comet Lantern",`, "")
+  scene = Scene.parse(nameless.replace(`, "speed_m_s": 600`, ""))
   expect (scene.name, scene.gas_tail_au, scene.seed) == ("Comet", 0.25, 1)
   expect (scene.dust.speed_m_s, scene.dust.lifetime_days) == (500.0, 60.0)
   expect scene.outbursts[0].speed_m_s == 1000.0
@@ -75,12 +76,13 @@ test "the defaults are those in README.md" {
 const too_many = "more than 20000000 grains would be released. Reduce grains_per_day, lifetime_days or the outbursts."
 
 test "a scene with too many grains is refused, wherever they come from" {
-  expect refusal(": 30 }", `: 30, "grains_per_day": 1000000000 }`) == too_many
-  expect refusal("50000", "1000000000") == too_many
+  expect refusal("dust.grains_per_day", "1000000000") == too_many
+  expect refusal("outbursts.0.grains", "1000000000") == too_many
 
   // This has 19 million during the show, and 1.5 million before it.
-  expect refusal(": 30 }", `: 30, "grains_per_day": 73000 }`) == too_many
-  expect refusal(": 30 }", `: 30, "grains_per_day": 73000, "lifetime_days": 0 }`) == "accepted"
+  heavy = with_field(lantern_json, "dust.grains_per_day", "73000")
+  expect outcome_of(heavy) == too_many
+  expect outcome_of(with_field(heavy, "dust.lifetime_days", "0")) == "accepted"
 }
 
 type FewNights = Int where 1 <= it <= 3
@@ -126,6 +128,5 @@ fn expect_exact_limit(scene: Scene) {
 
 fn outcome_with(scene: Scene, grains: Int) -> Text {
   fuller = Scene { ..scene, outbursts: scene.outbursts + [Outburst { day: 0.0, grains }] }
-  _ = Scene.parse(json.encode(fuller)) catch e { return "{e}" }
-  "accepted"
+  outcome_of(json.encode(fuller))
 }
