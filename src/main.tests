@@ -19,6 +19,9 @@ fn refusal(exit_code: Int, message: Str) -> CommandResult {
 test "a mistake gets a message and an exit code" {
   with_scene(circling, () => {
     expect run_command("x") == refusal(1, `"x": no such file or folder`)
+    expect run_command("missing.json") == refusal(1, `"missing.json": no such file or folder`)
+    expect run_scene("--out frames --width 8193")
+      == refusal(2, "--width must be 1 to 8192 (see --help)")
     expect run_scene("--glare 181") == refusal(2, "--glare: must be 0 to 180 (see --help)")
 
     write_file("empty.json", `{}`)
@@ -26,10 +29,20 @@ test "a mistake gets a message and an exit code" {
   })
 }
 
-test "a site that's out of range is refused" {
+test "a field that's out of range or unknown is refused" {
+  (field, value, message) = each(
+    ("site.latitude_deg", "89.5", `"site.latitude_deg": must be -89 to 89`),
+    ("gas_tail", "1", "line 1: gas_tail isn't allowed here. Did you mean gas_tail_au?"),
+    (
+      "outbursts",
+      `[{ "day": 4, "grains": 10 }]`,
+      "each outburst's day must come before the last night",
+    ),
+  )
+
   with_tool(() => {
-    write_file("scene.json", with_field(json.encode(circling), "site.latitude_deg", "89.5"))
-    expect run_scene() == refusal(2, `in the scene: "site.latitude_deg": must be -89 to 89`)
+    write_file("scene.json", with_field(json.encode(Scene { ..circling, nights: 4 }), field, value))
+    expect run_scene() == refusal(2, "in the scene: {message}")
   })
 }
 

@@ -10,7 +10,7 @@ import ./runs {
   captions_of, expect_angles, expect_report, listed_nights, rows_of, run_scene, small_frames,
   with_scene,
 }
-import ./scenes { departing, dustless }
+import ./scenes { circling, departing, dustless }
 
 with scenarios
 
@@ -26,6 +26,17 @@ test "the nights that are listed are exactly those outside the user's glare angl
       "Nights lost within {glare}° of the sun: {120 - clear.size} of 120\n"
     )
   })
+}
+
+test "the widest glare angle loses every night" {
+  report = """
+    No night can be recommended.
+
+    Nights lost within 180° of the sun: 4 of 4
+    Grains: 816 released = 0 still tracked + 816 retired
+    """
+  scene = dustless(4, circling.comet, circling.planet)
+  with_scene(scene, () => expect_report(report, "--glare 180"))
 }
 
 test "a frame's verdict follows the user's glare angle and length of list" {

@@ -1,5 +1,6 @@
 // The ranking and the count of grains, as they're printed for a scene with no site.
 import server/scenarios
+import /src/nucleus { Dust, Outburst }
 import /src/orbit { Orbit }
 import /src/samples { light_lantern }
 import /src/scene { Scene }
@@ -42,6 +43,60 @@ test "a show that opens after perihelion has the dust that was shed there" {
     Grains: 310116 released = 308908 still tracked + 1208 retired
     """
   with_scene(departing, () => expect_report(report, "--glare 0"))
+}
+
+test "outbursts may be out of order, and two at one moment add up" {
+  report = """
+    Rank  Night  Dust tail  Gas tail  From sun
+       1      1      0.00°    18.48°    42.88°
+       2      2      0.00°    18.24°    42.75°
+       3      3      0.00°    18.00°    42.61°
+       4      4      0.00°    17.77°    42.48°
+
+    Nights lost within 15° of the sun: 0 of 4
+    Grains: 6564 released = 748 still tracked + 5816 retired
+    """
+  dust = Dust { ..circling.dust, smallest_microns: 1e6, largest_microns: 1e6, lifetime_days: 2.0 }
+  outbursts: List<Outburst> = [
+    Outburst { day: 3.5, grains: 300, speed_m_s: 0.0 },
+    Outburst { day: 0.0, grains: 5000, speed_m_s: 0.0 },
+    Outburst { day: 3.5, grains: 40, speed_m_s: 0.0 },
+  ]
+
+  with_scene(Scene { ..circling, nights: 4, dust, outbursts }, () => expect_report(report))
+}
+
+test "a comet from another star, with a long gas tail, can be seen from Mars" {
+  report = """
+    Rank  Night  Dust tail  Gas tail  From sun
+       1      1      0.00°    57.08°    81.73°
+       2      2      0.00°    56.08°    79.11°
+       3      3      0.00°    54.81°    76.85°
+       4      4      0.00°    53.37°    74.86°
+
+    Nights lost within 15° of the sun: 0 of 60
+    Grains: 2647 released = 0 still tracked + 2647 retired
+    """
+  comet = Orbit {
+    perihelion_au: 1.36,
+    eccentricity: 6.14,
+    inclination_deg: 175.0,
+    ascending_node_deg: 322.0,
+    perihelion_argument_deg: 128.0,
+    perihelion_day: 20.0,
+  }
+
+  mars = Orbit {
+    perihelion_au: 1.38,
+    eccentricity: 0.093,
+    inclination_deg: 1.85,
+    ascending_node_deg: 49.6,
+    perihelion_argument_deg: 286.5,
+    perihelion_day: -520.0,
+  }
+
+  scene = Scene { ..dustless(60, comet, mars), gas_tail_au: 1.5 }
+  with_scene(scene, () => expect_report(report, "--top 4"))
 }
 
 type Tilt = Int where 0 <= it <= 180

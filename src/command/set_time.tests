@@ -101,6 +101,20 @@ test "a night that isn't dark yet at --at is out of sight, though it has minutes
   })
 }
 
+test "the nights that are dark by --at move up the list, and keep their whole night's minutes" {
+  report = """
+    Rank  Night  Dust tail  Gas tail  From sun   Time  Altitude  Azimuth  Minutes
+       1      6      0.00°    30.90°    33.81°  21:50    21.00°     322°      263
+       2      7      0.00°    30.26°    35.62°  21:50    21.90°     319°      267
+       3      8      0.00°    29.45°    37.49°  21:50    22.62°     315°      271
+
+    Nights lost within 15° of the sun: 0 of 12
+    Other nights out of sight: 5 of 12
+    Grains: 3705 released = 0 still tracked + 3705 retired
+    """
+  with_scene(neowise_at_its_best(), () => expect_report(report, "--at 21:50 --top 3"))
+}
+
 test "a night whose head is too low at --at is out of sight, and gives up its place" {
   // Night 64 has the longest tail, and its five minutes are from 20:25.
   (time, nights, verdict) =
