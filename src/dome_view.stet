@@ -4,10 +4,10 @@ import ./camera { Camera, Screen }
 import ./canvas { Canvas }
 import ./captions { dome_caption, mark_compass, verdict_ink, write_dome_title }
 import ./geometry { degrees_apart, is_within_glare, sun }
+import ./outlook { Outlook, tail_lengths }
 import ./scene { Scene }
 import ./simulation { Snapshot }
-import ./sky_view { SkyView, night_sky, tail_lengths }
-import ./stars { paint_stars }
+import ./stars { night_sky, paint_stars }
 import ./survey { Sight }
 import ./tails { paint_comet }
 
@@ -15,11 +15,11 @@ import ./tails { paint_comet }
 const comet_exposure = 3.0
 
 // The picture is the largest square that fits the screen.
-pub fn draw(sky: SkyView, scene: Scene, screen: Screen, snapshot: Snapshot) -> Canvas {
+pub fn draw(outlook: Outlook, scene: Scene, screen: Screen, snapshot: Snapshot) -> Canvas {
   // The verdict is about the comet that's in this picture.
   claim before dome_caption(_, corner, text, _) {
     if corner == :top_right {
-      if is_within_glare(degrees_apart(snapshot.planet, snapshot.gas.head, sun), sky.glare) {
+      if is_within_glare(degrees_apart(snapshot.planet, snapshot.gas.head, sun), outlook.glare) {
         text == "lost in the glare"
       } else if snapshot.viewing?.is_in_sight == false {
         text == "out of sight"
@@ -45,12 +45,12 @@ pub fn draw(sky: SkyView, scene: Scene, screen: Screen, snapshot: Snapshot) -> C
   paint_comet(edit canvas, camera, snapshot)
   canvas.brighten(comet_exposure)
   canvas.wash((_, _) => night_sky)
-  paint_stars(edit canvas, camera, snapshot.planet, sky.stars)
+  paint_stars(edit canvas, camera, snapshot.planet, outlook.stars)
   mark_compass(edit canvas)
   canvas.keep_circle()
 
-  sight = Sight.of(snapshot, sky.glare)
-  verdict = sky.verdict(snapshot.time, sight)
+  sight = Sight.of(snapshot, outlook.glare)
+  verdict = outlook.verdict(snapshot.time, sight)
   write_dome_title(edit canvas, scene.name, snapshot.time, verdict)
   dome_caption(edit canvas, :top_right, verdict, verdict_ink)
   dome_caption(edit canvas, :bottom_left, tail_lengths(sight))

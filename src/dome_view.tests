@@ -3,20 +3,16 @@ import ./captions { plain_ink }
 import ./cloud { Speck }
 import ./gas { GasTail }
 import ./geometry { Vector, xyz }
+import ./outlook { plain_outlook }
 import ./pictures { Picture }
 import ./samples { light_lantern, snapshot_on }
 import ./scene { Scene }
 import ./site { Site }
-import ./survey { Night, Sight }
 
 const screen = Screen { width: 960, height: 540 }
 
-fn sky_for(snapshot: Snapshot, seed: Int = 1) -> SkyView {
-  SkyView([Night { number: 1, sight: Sight.of(snapshot, 0.0) }], [], 0.0, seed)
-}
-
 fn dome_of(snapshot: Snapshot) -> Picture {
-  Picture.parse(draw(sky_for(snapshot), light_lantern(), screen, snapshot).ppm())
+  Picture.parse(draw(plain_outlook(glare: 0.0), light_lantern(), screen, snapshot).ppm())
 }
 
 // It's midnight on the equator. The zenith is along x, east is along y and north is along z.
@@ -55,7 +51,7 @@ test "the sky fills the circle that touches the edges, and only captions are out
   size = each(screen, Screen { width: 541, height: 600 })
   side = min(size.width, size.height)
   snapshot = snapshot_on(62, Scene { ..light_lantern(), site: Site { latitude_deg: 30.0 } })
-  canvas = draw(sky_for(snapshot), light_lantern(), size, snapshot)
+  canvas = draw(plain_outlook(glare: 0.0), light_lantern(), size, snapshot)
   expect canvas.width == canvas.height == side
   for y in 0..side {
     for x in 0..side {
@@ -68,16 +64,16 @@ test "the sky fills the circle that touches the edges, and only captions are out
 
 test "the dome has the sky frame's stars" {
   snapshot = at_midnight(underfoot)
-  sky = sky_for(snapshot, each(1, 2))
+  outlook = plain_outlook(glare: 0.0, seed: each(1, 2))
   horizon = snapshot.viewing?.horizon else panic("there's a site")
   var stars = Canvas(540, 540)
   paint_stars(
     edit stars,
     Camera.dome(Screen { width: 540, height: 540 }, horizon),
     snapshot.planet,
-    sky.stars,
+    outlook.stars,
   )
-  canvas = draw(sky, light_lantern(), screen, snapshot)
+  canvas = draw(outlook, light_lantern(), screen, snapshot)
   expect List.filled_by(540, x => stars.at(x, 200).y).sum() > 1.0
   for x in 20..520 {
     expect (canvas.at(x, 200) - night_sky - stars.at(x, 200)).length() < 1e-9
@@ -114,8 +110,9 @@ test "a long title takes a second line before its name is cut short" {
   dot = each(1, 2)
   snapshot = Snapshot { ..at_midnight(underfoot), time: 12 * 86_400 }
   size = Screen { width: 540 * dot, height: 2000 }
-  dome =
-    Picture.parse(draw(sky_for(snapshot), Scene { ..light_lantern(), name }, size, snapshot).ppm())
+  dome = Picture.parse(
+    draw(plain_outlook(glare: 0.0), Scene { ..light_lantern(), name }, size, snapshot).ppm()
+  )
   expect dome.captions(dot).top_left == first and dome.second_title_line(dot) == second
 }
 

@@ -5,9 +5,11 @@ import ./calendar { Minute, seconds_per_hour }
 import ./camera { Screen }
 import ./canvas { Canvas }
 import ./dome_view
+import ./geometry { Degrees }
+import ./outlook { Outlook }
 import ./scene { Scene }
 import ./simulation { Simulation }
-import ./sky_view { SkyView }
+import ./sky_view
 
 pub type Hours = Int where it >= 1
 
@@ -46,7 +48,8 @@ fn file_name(view: Str, frame: Int) -> Text { "{view}-{frame.zero_pad(4)}.ppm" }
 pub fn save_all(
   folder: Path,
   scene: Scene,
-  sky: SkyView,
+  outlook: Outlook,
+  sky_field: Degrees,
   screen: Screen,
   hours: Hours,
   at: Minute?,
@@ -55,7 +58,7 @@ pub fn save_all(
   claim before save(_, view, frame, canvas) { was_drawn(canvas, view, frame * hours * 3600) }
 
   // From a site, every sky and dome is drawn for the time `at`, if there is one.
-  claim before SkyView.draw(_, _, _, shown) {
+  claim before sky_view.draw(_, _, _, _, shown) {
     if scene.site is not none and at is some(chosen) { shown.viewing?.time == chosen }
   }
 
@@ -82,9 +85,9 @@ pub fn save_all(
   for frame in 0..=last_frame(scene, hours) {
     snapshot = simulation.advance(frame * hours * seconds_per_hour)
     save(folder, "above", frame, above_view.draw(scene, screen, snapshot))
-    save(folder, "sky", frame, sky.draw(scene, screen, snapshot))
+    save(folder, "sky", frame, sky_view.draw(outlook, sky_field, scene, screen, snapshot))
     if has_dome(scene) {
-      save(folder, "dome", frame, dome_view.draw(sky, scene, screen, snapshot))
+      save(folder, "dome", frame, dome_view.draw(outlook, scene, screen, snapshot))
     }
   }
 }
@@ -104,7 +107,7 @@ spec fn was_drawn(canvas: Canvas, view: Str, time: Int) -> Bool {
       and shown.time == time
   } else {
     view == "sky"
-      and last SkyView.draw(_, _, _, shown) returned drawn
+      and last sky_view.draw(_, _, _, _, shown) returned drawn
       and identical(canvas, drawn)
       and shown.time == time
   }

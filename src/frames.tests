@@ -2,14 +2,16 @@ import tasks
 import ./canvas { Light }
 import ./cloud { Speck }
 import ./gas
-import ./geometry { Degrees, xyz }
+import ./geometry { xyz }
 import ./nucleus { Dust, Outburst }
 import ./orbit { Orbit }
+import ./outlook { plain_outlook }
 import ./pictures { Picture }
 import ./samples { light_lantern, light_neowise, snapshot_on }
 import ./scene { NightNumber }
 import ./simulation { Snapshot }
 import ./site { Site }
+import ./sky_view { field_for }
 import ./survey { Night, Sight }
 
 type SmallSide = Int where 1 <= it <= 24
@@ -40,13 +42,13 @@ test "any two orbits can be drawn, with a real amount of light in every pixel" (
   brief = Dust { ..scene.dust, lifetime_days: min(dust.lifetime_days, affordable) }
   var simulation = Simulation(Scene { ..scene, dust: brief })
   snapshot = simulation.advance(seconds_per_hour)
-  sky = SkyView([Night { number: 1, sight: Sight.of(snapshot, glare) }], [], glare, 1)
+  (outlook, field) = (plain_outlook(glare), field_for(Sight.of(snapshot, glare)))
   screen = Screen { width: size.0, height: size.1 }
   var views: List<Canvas> = [
     above_view.draw(scene, screen, snapshot),
-    sky.draw(scene, screen, snapshot),
+    sky_view.draw(outlook, field, scene, screen, snapshot),
   ]
-  if site is not none { views.push(dome_view.draw(sky, scene, screen, snapshot)) }
+  if site is not none { views.push(dome_view.draw(outlook, scene, screen, snapshot)) }
   for canvas in views {
     for y in 0..canvas.height {
       for x in 0..canvas.width {
@@ -73,8 +75,9 @@ test "whatever the comet's name, both views say which night it is, beside the wh
   tonight = Night { number: night, sight: Sight.of(snapshot, glare) }
   screen = Screen { width, height: 100 }
   above = Picture.parse(above_view.draw(scene, screen, snapshot).ppm()).captions(1)
-  view = SkyView([tonight], [tonight], glare, 1)
-  sky = Picture.parse(view.draw(scene, screen, snapshot).ppm()).captions(1)
+  outlook = Outlook { ..plain_outlook(glare), best: [tonight] }
+  field = field_for(tonight.sight)
+  sky = Picture.parse(sky_view.draw(outlook, field, scene, screen, snapshot).ppm()).captions(1)
 
   when = if hour == 0 { ", NIGHT {night}" } else { ", NIGHT {night} +{hour}H" }
   for captions in [above, sky] {
@@ -112,12 +115,12 @@ test "whatever the dust, both views are zoomed and aimed as they are with lifeti
     }),
   }
 
-  sight = Sight { to_sun: 0.0, dust_tail: 0.0, gas_tail: field / 1.5 }
-  sky = SkyView([Night { number: 1, sight }], [], 15.0, 1)
+  outlook = plain_outlook(glare: 15.0)
   screen = Screen { width: 30, height: 60 }
   expect middle_of(above_view.draw(dusty, screen, dark))
     == middle_of(above_view.draw(bare, screen, empty))
-  expect middle_of(sky.draw(dusty, screen, dark)) == middle_of(sky.draw(bare, screen, empty))
+  expect middle_of(sky_view.draw(outlook, field, dusty, screen, dark))
+    == middle_of(sky_view.draw(outlook, field, bare, screen, empty))
 }
 
 // Returns the pixels between the captions.
@@ -136,10 +139,10 @@ fn memory_for(screen: Screen) -> tasks.Limits {
 test "NEOWISE's best dome is drawn in its share of 6 GB" {
   scene = light_neowise()
   snapshot = snapshot_on(91, scene)
-  sky = SkyView([Night { number: 91, sight: Sight.of(snapshot, 15.0) }], [], 15.0, 1)
+  outlook = plain_outlook(glare: 15.0)
   screen = Screen { width: 512, height: 512 }
   size = tasks.isolated(limits: memory_for(screen), () => {
-    dome_view.draw(sky, scene, screen, snapshot).ppm().size
+    dome_view.draw(outlook, scene, screen, snapshot).ppm().size
   })
 
   expect size > 3 * 512 * 512
@@ -153,12 +156,12 @@ test "every view, of any shape, is drawn in its share of 6 GB" (
 ) {
   scene = light_neowise()
   snapshot = snapshot_on(0, scene)
-  sky = SkyView([Night { number: 1, sight: Sight.of(snapshot, 15.0) }], [], 15.0, 1)
+  (outlook, field) = (plain_outlook(glare: 15.0), field_for(Sight.of(snapshot, 15.0)))
   screen = Screen { width, height }
   sizes = tasks.isolated(limits: memory_for(screen), () => {
     above = above_view.draw(scene, screen, snapshot).ppm().size
-    planet = sky.draw(scene, screen, snapshot).ppm().size
-    [above, planet, dome_view.draw(sky, scene, screen, snapshot).ppm().size]
+    planet = sky_view.draw(outlook, field, scene, screen, snapshot).ppm().size
+    [above, planet, dome_view.draw(outlook, scene, screen, snapshot).ppm().size]
   })
 
   expect sizes.all(size => size > 3 * min(width, height).pow(2))

@@ -7,10 +7,12 @@ import ./canvas { Side }
 import ./dome_view
 import ./frames
 import ./geometry { Degrees }
+import ./outlook { Outlook }
 import ./ranking { Count, best_nights, is_in_date_order }
 import ./report { report }
 import ./scene { Scene, TooManyGrains }
-import ./sky_view { SkyView }
+import ./sky_view
+import ./stars { invent_stars }
 import ./survey { Sight, Survey, is_seen_at_its_time }
 
 // Animates a comet's dust and gas tails, and ranks the nights when they look longest.
@@ -33,8 +35,8 @@ type TimeWithoutSite {}
 
 // The list and the frames are judged by the glare angle that's on the command line.
 claim before report(_, _, glare) { is_users_glare(glare) }
-claim before SkyView.draw(view, _, _, _) { is_users_glare(view.glare) }
-claim before dome_view.draw(view, _, _, _) { is_users_glare(view.glare) }
+claim before sky_view.draw(outlook, _, _, _, _) { is_users_glare(outlook.glare) }
+claim before dome_view.draw(outlook, _, _, _) { is_users_glare(outlook.glare) }
 claim before Sight.of(_, glare) { is_users_glare(glare) }
 
 // No file is ever deleted.
@@ -69,19 +71,19 @@ fn run(options: Options) {
   }
 
   claim before Survey.of(_, _, at) { at == options.at?.minute }
-  claim before frames.save_all(_, _, _, _, _, at) { at == options.at?.minute }
+  claim before frames.save_all(at: at) { at == options.at?.minute }
 
   // The frames recommend the nights in that list.
-  claim before SkyView.draw(view, _, _, _) {
-    last report(_, listed, _) returned _ and identical(view.best[..], listed)
+  claim before sky_view.draw(outlook, _, _, _, _) {
+    last report(_, listed, _) returned _ and identical(outlook.best[..], listed)
   }
 
-  claim before dome_view.draw(view, _, _, _) {
-    last report(_, listed, _) returned _ and identical(view.best[..], listed)
+  claim before dome_view.draw(outlook, _, _, _) {
+    last report(_, listed, _) returned _ and identical(outlook.best[..], listed)
   }
 
   // The frames show the scene that was ranked, with the user's size and hours.
-  claim before frames.save_all(_, shown, _, screen, hours, _) {
+  claim before frames.save_all(_, shown, _, _, screen, hours, _) {
     last Survey.of(ranked, _, _) returned _
       and identical(shown, ranked)
       and (screen.width, screen.height, hours) == (options.width, options.height, options.hours)
@@ -96,7 +98,7 @@ fn run(options: Options) {
   }
 
   // The folder was checked for the frames that are saved in it.
-  claim before frames.save_all(folder, scene, _, _, hours, _) {
+  claim before frames.save_all(folder, scene, _, _, _, hours, _) {
     last frames.check_folder(checked, planned, interval) returned _
       and identical(folder, checked)
       and identical(scene, planned)
@@ -123,8 +125,9 @@ fn run(options: Options) {
   Console.print(report(survey, best, options.glare))
   if options.out is some(folder) {
     screen = Screen { width: options.width, height: options.height }
-    sky = SkyView(survey.nights, best, options.glare, scene.seed)
-    frames.save_all(folder.path(), scene, sky, screen, options.hours, at)
+    sky_field = sky_view.choose_field(survey.nights, best)
+    outlook = Outlook { best, glare: options.glare, stars: invent_stars(scene.seed) }
+    frames.save_all(folder.path(), scene, outlook, sky_field, screen, options.hours, at)
   }
 }
 

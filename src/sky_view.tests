@@ -2,6 +2,7 @@ import ./canvas { Point }
 import ./cloud { Speck }
 import ./gas { GasTail }
 import ./geometry { xyz }
+import ./outlook { plain_outlook }
 import ./pictures { Picture }
 import ./ranking { best_nights }
 import ./samples {
@@ -13,16 +14,20 @@ import ./survey { Survey }
 
 const screen = Screen { width: 480, height: 270 }
 
-fn view_of(scene: Scene, glare: Degrees = 15.0) -> SkyView {
+// Returns the outlook and the field of view that a run with `--top 2` has.
+fn show_of(scene: Scene, glare: Degrees = 15.0) -> (Outlook, Degrees) {
   nights = Survey.of(scene, glare).nights
-  SkyView(nights, best_nights(nights, glare, 2), glare, 1)
+  best = best_nights(nights, glare, 2)
+  (Outlook { ..plain_outlook(glare), best }, choose_field(nights, best))
 }
 
+fn starless(glare: Degrees) -> Outlook { Outlook { best: [], glare, stars: [] } }
+
 test "the comet's head is always in the picture" {
-  view = view_of(light_lantern(), each(15.0, 180.0))
+  (outlook, field) = show_of(light_lantern(), each(15.0, 180.0))
   snapshot = snapshot_on(each(0, 50, 78, 120))
-  canvas = view.draw(light_lantern(), screen, snapshot)
-  camera = view.aim(screen, snapshot)
+  canvas = draw(outlook, field, light_lantern(), screen, snapshot)
+  camera = aim(field, screen, snapshot)
   expect light_at(canvas, camera, snapshot.comet()) is some(light) and light.y > 2.0
 }
 
@@ -33,27 +38,22 @@ test "in the sky too, the gas tail leads straight away from the sun" {
   expect tip_to_sun.is_near(sight.to_sun + sight.gas_tail, 1e-9)
 }
 
-test "a frame gives a recommended night's rank" {
-  view = view_of(light_lantern())
-  second = view.best[1]
-  expect view.verdict(second.number * 86_400, second.sight) == "best nights: no. 2"
-  expect view.verdict(86_400, second.sight) == ""
-}
-
 test "a comet that shares the planet's orbit is drawn, and never recommended" {
   scene = Scene { ..light_lantern(), comet: light_lantern().planet }
-  view = view_of(scene, 0.0)
-  expect view.best.is_empty()
-  expect view.draw(scene, screen, snapshot_on(each(0, 9), scene)).at(240, 135).is_finite()
+  (outlook, field) = show_of(scene, 0.0)
+  expect outlook.best.is_empty()
+  expect draw(outlook, field, scene, screen, snapshot_on(each(0, 9), scene))
+    .at(240, 135)
+    .is_finite()
 }
 
 test "the sun is where the planet sees it, and its glare ends in a ring at the glare angle" {
   glare: Degrees = each(8.0, 25.0)
-  view = SkyView { best: [], glare, field: 80.0, stars: [] }
+  (outlook, field) = (starless(glare), 80.0)
   full_size = Screen { width: 960, height: 540 }
   snapshot = snapshot_on(60)
-  canvas = view.draw(light_lantern(), full_size, snapshot)
-  camera = view.aim(full_size, snapshot)
+  canvas = draw(outlook, field, light_lantern(), full_size, snapshot)
+  camera = aim(field, full_size, snapshot)
 
   // This looks west of the sun in tenths of a degree. Tonight both tails are to the east.
   toward_sun = (-snapshot.planet.y).atan2(-snapshot.planet.x)
@@ -72,23 +72,23 @@ test "the sun is where the planet sees it, and its glare ends in a ring at the g
 }
 
 test "the sky shows the gas on the far side of the head from the sun, and the dust where it is" {
-  view = SkyView { best: [], glare: 0.0, field: 120.0, stars: [] }
+  (outlook, field) = (starless(glare: 0.0), 120.0)
   snapshot = snapshot_on(each(40, 60, 78))
-  camera = view.aim(screen, snapshot)
+  camera = aim(field, screen, snapshot)
   expect_tails(
-    view.draw(light_lantern(), screen, snapshot),
-    view.draw(light_lantern(), screen, Snapshot { ..snapshot, dust: [] }),
+    draw(outlook, field, light_lantern(), screen, snapshot),
+    draw(outlook, field, light_lantern(), screen, Snapshot { ..snapshot, dust: [] }),
     camera,
     snapshot,
   )
 }
 
 test "dust in the glare is still drawn" {
-  view = SkyView { best: [], glare: 180.0, field: 120.0, stars: [] }
+  (outlook, field) = (starless(glare: 180.0), 120.0)
   snapshot = snapshot_on(each(0, 60))
-  camera = view.aim(screen, snapshot)
-  whole = view.draw(light_lantern(), screen, snapshot)
-  dustless = view.draw(light_lantern(), screen, Snapshot { ..snapshot, dust: [] })
+  camera = aim(field, screen, snapshot)
+  whole = draw(outlook, field, light_lantern(), screen, snapshot)
+  dustless = draw(outlook, field, light_lantern(), screen, Snapshot { ..snapshot, dust: [] })
   expect snapshot.dust.size > 100
   for speck in snapshot.dust.last_items(100) {
     expect light_at(whole, camera, speck.position) is some(lit)
@@ -106,16 +106,15 @@ test "the field of view suits the best night, or the longest tail if there's non
   ]
 
   (glare, field) = each((5.0, 102.0), (15.0, 30.0), (60.0, 1.0), (180.0, 160.0))
-  view = SkyView(nights, best_nights(nights, glare, 9), glare, 1)
-  camera = view.aim(screen, snapshot_on(1))
+  camera = aim(choose_field(nights, best_nights(nights, glare, 9)), screen, snapshot_on(1))
   (top, bottom) = (camera.ray(xy(239.5, -0.5)), camera.ray(xy(239.5, 269.5)))
   expect degrees_apart(sun, top, bottom).is_near(field, 1e-9)
 }
 
 test "the camera moves with the planet, and looks down the tail with the head still in view" {
-  view = SkyView { best: [], glare: 0.0, field: each(1.0, 20.0, 160.0), stars: [] }
+  field: Degrees = each(1.0, 20.0, 160.0)
   snapshot = snapshot_on(each(0, 40, 78, 120))
-  camera = view.aim(screen, snapshot)
+  camera = aim(field, screen, snapshot)
   middle = xy(239.5, 134.5)
   forward = snapshot.planet + camera.ray(middle)
   expect camera.project(forward) is some(spot) and (spot.at - middle).length() < 1e-6
@@ -125,12 +124,11 @@ test "the camera moves with the planet, and looks down the tail with the head st
 }
 
 test "the stars in a frame are as the planet sees them" {
-  starless = SkyView { best: [], glare: 0.0, field: 80.0, stars: [] }
-  view = SkyView { ..starless, stars: invent_stars(1) }
+  (outlook, field) = (plain_outlook(glare: 0.0), 80.0)
   snapshot = snapshot_on(40)
-  var expected = starless.draw(light_lantern(), screen, snapshot)
-  paint_stars(edit expected, view.aim(screen, snapshot), snapshot.planet, view.stars)
-  canvas = view.draw(light_lantern(), screen, snapshot)
+  var expected = draw(starless(glare: 0.0), field, light_lantern(), screen, snapshot)
+  paint_stars(edit expected, aim(field, screen, snapshot), snapshot.planet, outlook.stars)
+  canvas = draw(outlook, field, light_lantern(), screen, snapshot)
   for x in 0..screen.width {
     expect (canvas.at(x, 100) - expected.at(x, 100)).length() < 1e-9
   }
@@ -169,18 +167,18 @@ test "whatever dust is in the glare, the caption is as it would be without that 
 }
 
 fn lengths_caption(snapshot: Snapshot, glare: Degrees) -> Text {
-  view = SkyView { best: [], glare, field: 10.0, stars: [] }
-  canvas = view.draw(light_lantern(), Screen { width: 340, height: 40 }, snapshot)
+  (outlook, field) = (starless(glare), 10.0)
+  canvas = draw(outlook, field, light_lantern(), Screen { width: 340, height: 40 }, snapshot)
   words = Picture.parse(canvas.ppm()).captions(1).bottom_left
   expect words.starts_with("DUST") and words.contains("FROM SUN")
   words
 }
 
 test "a site changes only the captions, and no horizon is drawn" {
-  view = SkyView { best: [], glare: 15.0, field: 120.0, stars: invent_stars(1) }
+  (outlook, field) = (plain_outlook(glare: 15.0), 120.0)
   scene = Scene { ..light_lantern(), site: Site { latitude_deg: each(-50.0, 50.0) } }
-  plain = view.draw(light_lantern(), screen, snapshot_on(70))
-  sited = view.draw(scene, screen, snapshot_on(70, scene))
+  plain = draw(outlook, field, light_lantern(), screen, snapshot_on(70))
+  sited = draw(outlook, field, scene, screen, snapshot_on(70, scene))
   for y in 17..screen.height - 17 {
     for x in 0..screen.width { expect sited.at(x, y) == plain.at(x, y) }
   }
@@ -188,11 +186,11 @@ test "a site changes only the captions, and no horizon is drawn" {
 
 test "after a close pass by the sun, the head moves at most a twentieth of the width each night" {
   scene = sungrazer(5.0 + F64(each(0..=10)) / 10.0)
-  view = view_of(scene)
+  (_, field) = show_of(scene)
   var simulation = Simulation(scene), heads = List<Point>()
   for night in 10..=30 {
     snapshot = simulation.advance(night * 86_400)
-    head = view.aim(screen, snapshot).project(snapshot.comet()) else panic("it's in view")
+    head = aim(field, screen, snapshot).project(snapshot.comet()) else panic("it's in view")
     heads.push(head.at)
   }
 
@@ -207,10 +205,10 @@ test "on the examples' ten best nights, most of the dust is in the picture" {
     (light_neowise(), 86, [1, 11, 30, 116, 230, 315, 389, 440, 483, 499]),
   )
 
-  view = view_of(scene)
+  (_, field) = show_of(scene)
   var simulation = Simulation(scene)
   for index, most in most_cut_off {
     snapshot = simulation.advance((first_night + index) * 86_400)
-    expect grains_cut_off(view.aim(screen, snapshot), snapshot) <= most
+    expect grains_cut_off(aim(field, screen, snapshot), snapshot) <= most
   }
 }

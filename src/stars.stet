@@ -4,6 +4,9 @@ import ./camera { Camera }
 import ./canvas { Canvas, Light, rgb }
 import ./geometry { Vector, xyz }
 
+// The light between the stars.
+pub const night_sky = rgb(0.0004, 0.0007, 0.004)
+
 pub type Star { direction: Vector, light: Light }
 
 // There are about as many as the eye can see, and most are faint.
