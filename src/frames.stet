@@ -13,6 +13,13 @@ import ./sky_view
 
 pub type Hours = Int where it >= 1
 
+// A view's name begins the names of its files. Each frame's views are saved in this order.
+type View = above | sky | dome
+
+fn views_of(scene: Scene) -> List<View> {
+  if scene.site is none { [:above, :sky] } else { [:above, :sky, :dome] }
+}
+
 // A frame that this run wouldn't replace, so a player would go on from this show into an older one.
 pub data Leftover { name: Text }
 
@@ -27,23 +34,20 @@ pub fn check_folder(folder: Path, scene: Scene, hours: Hours) {
 }
 
 fn is_leftover(name: Str, scene: Scene, hours: Hours) -> Bool {
-  (view, some(rest)) = name.cut('-') else return false
+  (prefix, some(rest)) = name.cut('-') else return false
+  view = View.from_name(prefix) else return false
   digits = rest.strip_suffix(".ppm") else return false
-  is_frame = view is "above" | "sky" | "dome"
-    and digits.size >= 4
-    and digits.bytes.all(byte => byte.is_digit())
-  is_replaced = (view != "dome" or has_dome(scene))
+  is_frame = digits.size >= 4 and digits.bytes.all(byte => byte.is_digit())
+  is_replaced = views_of(scene).has(view)
     and digits.to_int() is some(frame)
     and frame <= last_frame(scene, hours)
     and name == file_name(view, frame)
   is_frame and not is_replaced
 }
 
-fn has_dome(scene: Scene) -> Bool { scene.site is not none }
-
 fn last_frame(scene: Scene, hours: Hours) -> Int { scene.nights * 24 / hours }
 
-fn file_name(view: Str, frame: Int) -> Text { "{view}-{frame.zero_pad(4)}.ppm" }
+fn file_name(view: View, frame: Int) -> Text { "{view.name}-{frame.zero_pad(4)}.ppm" }
 
 pub fn save_all(
   folder: Path,
@@ -67,13 +71,10 @@ pub fn save_all(
   }
 
   // Each view is saved for every frame, up to the last that falls within the show.
-  claim before save(_, view, frame, _) {
-    save.calls.size
-      == view_count(scene) * frame + if view == "above" { 0 } else if view == "sky" { 1 } else { 2 }
-  }
+  claim before save(_, view, frame, _) { save.calls.size == view_count(scene) * frame + Int(view) }
 
   claim before save(_, view, _, _) {
-    if view == "dome" { scene.site is not none }
+    if view == :dome { scene.site is not none }
   }
 
   claim if succeeds {
@@ -84,10 +85,14 @@ pub fn save_all(
   var simulation = Simulation(scene, at)
   for frame in 0..=last_frame(scene, hours) {
     snapshot = simulation.advance(frame * hours * seconds_per_hour)
-    save(folder, "above", frame, above_view.draw(scene, screen, snapshot))
-    save(folder, "sky", frame, sky_view.draw(outlook, sky_field, scene, screen, snapshot))
-    if has_dome(scene) {
-      save(folder, "dome", frame, dome_view.draw(outlook, scene, screen, snapshot))
+    for view in views_of(scene) {
+      canvas = match view {
+        :above => above_view.draw(scene, screen, snapshot)
+        :sky => sky_view.draw(outlook, sky_field, scene, screen, snapshot)
+        :dome => dome_view.draw(outlook, scene, screen, snapshot)
+      }
+
+      save(folder, view, frame, canvas)
     }
   }
 }
@@ -96,25 +101,22 @@ spec fn view_count(scene: Scene) -> Int {
   if scene.site is none { 2 } else { 3 }
 }
 
-spec fn was_drawn(canvas: Canvas, view: Str, time: Int) -> Bool {
-  if view == "above" {
-    last above_view.draw(_, _, shown) returned drawn
+spec fn was_drawn(canvas: Canvas, view: View, time: Int) -> Bool {
+  match view {
+    :above => last above_view.draw(_, _, shown) returned drawn
       and identical(canvas, drawn)
       and shown.time == time
-  } else if view == "dome" {
-    last dome_view.draw(_, _, _, shown) returned drawn
+    :sky => last sky_view.draw(_, _, _, _, shown) returned drawn
       and identical(canvas, drawn)
       and shown.time == time
-  } else {
-    view == "sky"
-      and last sky_view.draw(_, _, _, _, shown) returned drawn
+    :dome => last dome_view.draw(_, _, _, shown) returned drawn
       and identical(canvas, drawn)
       and shown.time == time
   }
 }
 
 // A frame can be drawn again, so it isn't worth waiting for the disk.
-fn save(folder: Path, view: Str, frame: Int, canvas: Canvas) {
+fn save(folder: Path, view: View, frame: Int, canvas: Canvas) {
   claim if succeeds { io.save returned _ and io.save never failed }
 
   io.save("{folder}/{file_name(view, frame)}", canvas.ppm(), durable: false)
