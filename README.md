@@ -180,7 +180,7 @@ Proved about the comet:
 
 Proved about the list:
 - A night is never listed when its angle from the sun is within `--glare`, or over it by no more
-  than 0.4 billionths of a degree. One that's a billionth over is clear of the glare.
+  than half a billionth of a degree. One that's a billionth over is clear of the glare.
 - Night N is measured N days into the show, from where the planet then is.
 - The longest tail comes first, listed nights that tie are in date order, and none is listed twice.
   That the tails are first rounded to billionths, so that mirrored nights tie, is only tested.

@@ -3,8 +3,8 @@ import ./calendar { clock_time }
 import ./camera { Camera, Screen }
 import ./canvas { Canvas }
 import ./captions { dome_caption, mark_compass, verdict_ink, write_dome_title }
-import ./geometry { degrees_apart, is_within_glare, sun }
-import ./outlook { Outlook, tail_lengths }
+import ./geometry { degrees_apart, sun }
+import ./outlook { Outlook, is_fair_verdict, tail_lengths }
 import ./scene { Scene }
 import ./simulation { Snapshot }
 import ./stars { night_sky, paint_stars }
@@ -18,12 +18,9 @@ const comet_exposure = 3.0
 pub fn draw(outlook: Outlook, scene: Scene, screen: Screen, snapshot: Snapshot) -> Canvas {
   // The verdict is about the comet that's in this picture.
   claim before dome_caption(_, corner, text, _) {
+    from_sun = degrees_apart(snapshot.planet, snapshot.gas.head, sun)
     if corner == :top_right {
-      if is_within_glare(degrees_apart(snapshot.planet, snapshot.gas.head, sun), outlook.glare) {
-        text == "lost in the glare"
-      } else if snapshot.viewing?.is_in_sight == false {
-        text == "out of sight"
-      }
+      is_fair_verdict(text, from_sun, outlook.glare, snapshot.viewing)
     }
   }
 

@@ -15,19 +15,6 @@ pub type Degrees = F64 where 0.0 <= it <= 180.0, "must be 0 to 180"
 // symmetric show has its nights in pairs.
 pub fn to_billionths(degrees: F64) -> F64 { (degrees * 1e9).round() / 1e9 }
 
-// An angle that's computed to be no more than this over another is the same to a billionth of a
-// degree. The claims use it to say that the arithmetic's own errors decide nothing.
-pub const rounding_error = 4e-10
-
-// Compares the two to a billionth of a degree. Rounding each one instead could still part them,
-// since the user may give the glare angle to more places than that.
-pub fn is_within_glare(from_sun: Degrees, glare: Degrees) -> Bool {
-  claim if from_sun <= glare + rounding_error { result }
-  claim if from_sun >= glare + 1e-9 { not result }
-
-  from_sun <= glare + 0.5e-9
-}
-
 // Returns how far apart two points look from `eye`. It's 0 if either is at the eye.
 pub fn degrees_apart(eye: Vector, a: Vector, b: Vector) -> Degrees {
   if a == eye or b == eye { return 0.0 }

@@ -1,10 +1,10 @@
 // Picks the nights to recommend.
-import ./geometry { Degrees, is_within_glare, rounding_error }
+import ./geometry { Degrees }
+import ./glare { is_within_glare, lies_in_glare }
 import ./survey { Night, Sight }
 
 pub type Count = Int where it >= 1
 
-// A comet that's exactly at the glare angle counts as within it.
 pub fn is_in_glare(sight: Sight, glare: Degrees) -> Bool { is_within_glare(sight.to_sun, glare) }
 
 // At the night's time it isn't dark, or the head is too low. Without a site, that never happens.
@@ -14,24 +14,21 @@ pub fn is_out_of_sight(sight: Sight) -> Bool { sight.viewing?.is_in_sight == fal
 pub fn best_nights(nights: [Night], glare: Degrees, count: Count) -> List<Night> {
   // A night is never recommended when the comet lies within the glare angle of the sun.
   claim every night in result {
-    night.sight.to_sun > glare + rounding_error and nights.has(night)
+    not lies_in_glare(night.sight.to_sun, glare) and nights.has(night)
   }
 
   // Nor is a night that's out of sight from the site.
   claim every night in result { is_in_sight(night.sight) }
 
   // Nothing else cuts the list short.
-  claim result.size == min(
-    count,
-    nights.count(night => not is_in_glare(night.sight, glare) and is_in_sight(night.sight)),
-  )
+  claim result.size == min(count, nights.count(night => may_be_listed(night.sight, glare)))
 
   // The longest tail comes first.
   claim every place in 1..result.size { is_as_long(result[place - 1].sight, result[place].sight) }
 
   // No night that's clear of the glare and in sight is passed over for a worse one.
   claim every night in nights {
-    if not is_in_glare(night.sight, glare) and is_in_sight(night.sight) and not result.has(night) {
+    if may_be_listed(night.sight, glare) and not result.has(night) {
       every chosen in result { is_as_long(chosen.sight, night.sight) }
     }
   }
@@ -49,9 +46,12 @@ pub fn best_nights(nights: [Night], glare: Degrees, count: Count) -> List<Night>
 
   var clear =
     nights.filter(night => not is_in_glare(night.sight, glare) and not is_out_of_sight(night.sight))
+
+  // The sort is stable, so this is why ties stay in date order.
+  prove if is_in_date_order(nights) { is_in_date_order(clear) }
   clear.sort_by(night => -night.sight.longer_tail())
   prove every night in nights {
-    if not is_in_glare(night.sight, glare) and is_in_sight(night.sight) { clear.has(night) }
+    if may_be_listed(night.sight, glare) { clear.has(night) }
   }
 
   prove every lower in 0..clear.size {
@@ -59,6 +59,10 @@ pub fn best_nights(nights: [Night], glare: Degrees, count: Count) -> List<Night>
   }
 
   clear.first_items(count)
+}
+
+pub spec fn may_be_listed(sight: Sight, glare: Degrees) -> Bool {
+  not lies_in_glare(sight.to_sun, glare) and is_in_sight(sight)
 }
 
 pub spec fn is_in_sight(sight: Sight) -> Bool {

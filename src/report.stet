@@ -2,11 +2,11 @@
 import unicode
 import ./calendar { clock_time }
 import ./geometry { Degrees }
-import ./ranking { is_in_glare, is_in_sight, is_out_of_sight }
+import ./ranking { is_in_glare, is_out_of_sight, may_be_listed }
 import ./survey { Night, Sight, Survey }
 
 pub fn report(survey: Survey, best: [Night], glare: Degrees) -> Text {
-  proved require every night in best { night.sight.to_sun > glare and is_in_sight(night.sight) }
+  proved require every night in best { may_be_listed(night.sight, glare) }
 
   ranking = if best.is_empty() { "No night can be recommended.\n" } else { night_table(best) }
   """

@@ -2,8 +2,8 @@
 import ./camera { Camera, Screen }
 import ./canvas { Canvas, rgb, xy }
 import ./captions { caption, faint_ink, verdict_ink, write_title }
-import ./geometry { Degrees, Vector, degrees_apart, rounding_error, sun }
-import ./outlook { Outlook, tail_lengths }
+import ./geometry { Degrees, Vector, degrees_apart, sun }
+import ./outlook { Outlook, is_fair_verdict, tail_lengths }
 import ./scene { Scene }
 import ./simulation { Snapshot }
 import ./stars { night_sky, paint_stars }
@@ -34,16 +34,9 @@ pub fn draw(
 ) -> Canvas {
   // The verdict is about the comet that's in this picture.
   claim before caption(_, corner, text, _) {
-    if corner == :top_right
-        and degrees_apart(snapshot.planet, snapshot.gas.head, sun)
-          <= outlook.glare + rounding_error {
-      text == "lost in the glare"
-    }
-  }
-
-  claim before caption(_, corner, text, _) {
-    if corner == :top_right and snapshot.viewing?.is_in_sight == false {
-      text == "out of sight" or text == "lost in the glare"
+    from_sun = degrees_apart(snapshot.planet, snapshot.gas.head, sun)
+    if corner == :top_right {
+      is_fair_verdict(text, from_sun, outlook.glare, snapshot.viewing)
     }
   }
 

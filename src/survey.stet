@@ -2,7 +2,8 @@
 import parallel
 import ./calendar { Minute, seconds_per_day, to_days }
 import ./cloud { Speck }
-import ./geometry { Degrees, degrees_apart, is_within_glare, rounding_error, sun, to_billionths }
+import ./geometry { Degrees, degrees_apart, sun, to_billionths }
+import ./glare { is_within_glare, lies_in_glare }
 import ./nucleus { Nucleus }
 import ./scene { NightNumber, Scene }
 import ./simulation { Simulation, Snapshot }
@@ -118,7 +119,7 @@ fn dust_tail_degrees(snapshot: Snapshot, glare: Degrees) -> Degrees {
 // Dust that's twice as far from the head covers four times the area, and counts a quarter as much.
 fn seen_brightness(speck: Speck, snapshot: Snapshot, glare: Degrees) -> F64 {
   // A grain at the glare angle from the sun, or nearer, gives a tail no light.
-  claim if degrees_apart(snapshot.planet, speck.position, sun) <= glare + rounding_error {
+  claim if lies_in_glare(degrees_apart(snapshot.planet, speck.position, sun), glare) {
     result == 0.0
   }
 
