@@ -55,52 +55,80 @@ pub fn Site.viewing(self, planet: Vector, head: Vector, at: Minute? = none) -> V
   claim result.minutes == range_list(0, 1440).count(minute => @can_see(planet, head, minute))
   claim if at is none { result.is_in_sight == (result.minutes > 0) }
 
-  spin = @spin(planet)
-  var time: Minute = midnight, highest = -F64.infinity(), minutes = 0
-  for minute in 0..minutes_per_day {
-    invariant minutes == range_list(0, minute).count(past => @can_see(planet, head, past))
-    invariant (minutes > 0) == (highest >= @lowest_deg)
-    invariant if highest == -F64.infinity() {
-      time == 720
-    } else {
-      time < minute
-        and @is_dark(planet, time)
-        and highest == @horizon_at(planet, time).altitude(head)
-    }
-
-    invariant every past in 0..minute {
-      if @is_dark(planet, past) {
-        @horizon_at(planet, past).altitude(head) <= highest
-          and (past >= time or @horizon_at(planet, past).altitude(head) < highest)
-      }
-    }
-
-    horizon = spin.horizon(minute)
-    is_dark = horizon.altitude(sun) <= -@dark_deg
-    if not is_dark { continue }
-    altitude: Altitude = horizon.altitude(head)
-    if altitude >= @lowest_deg { minutes += 1 }
-    if altitude > highest {
-      time = minute
-      highest = altitude
-    }
-  }
-
-  prove every minute in 0..1440 {
-    if @is_dark(planet, minute) { highest != -F64.infinity() }
-  }
-
-  if at is some(chosen) { time = chosen }
-  horizon = spin.horizon(time)
+  altitudes = @dark_altitudes(planet, head)
+  time = at else best_minute(altitudes)
+  horizon = @spin(planet).horizon(time)
   Viewing {
     time,
     horizon,
     altitude: horizon.altitude(head),
     azimuth: horizon.azimuth(head),
-    is_in_sight: horizon.altitude(sun) <= -@dark_deg and horizon.altitude(head) >= @lowest_deg,
-    minutes,
+    is_in_sight: @is_visible(altitudes[time]),
+    minutes: altitudes.count(altitude => @is_visible(altitude)),
   }
 }
+
+// The head's altitude at each minute of the night, or `not_dark`.
+type DarkAltitudes = [F64; minutes_per_day]
+
+// This is lower than any altitude. With an optional in its place, the loop below isn't vectorized,
+// and takes three times as long.
+const not_dark = -F64.infinity()
+
+fn Site.dark_altitudes(self, planet: Vector, head: Vector) -> DarkAltitudes {
+  claim every minute in 0..1440 {
+    if @is_dark(planet, minute) {
+      result[minute] == @horizon_at(planet, minute).altitude(head) and result[minute] > not_dark
+    } else {
+      result[minute] == not_dark
+    }
+  }
+
+  spin = @spin(planet)
+  var altitudes = [not_dark; minutes_per_day]
+  for minute in 0..minutes_per_day {
+    horizon = spin.horizon(minute)
+    is_dark = horizon.altitude(sun) <= -@dark_deg
+    altitudes[minute] = if is_dark { Altitude(horizon.altitude(head)) } else { not_dark }
+  }
+
+  altitudes
+}
+
+fn best_minute(altitudes: DarkAltitudes) -> Minute {
+  // It's the first of the highest, or 00:00 if no minute is dark.
+  claim altitudes[result] > not_dark or result == 720
+  claim every minute, altitude in altitudes {
+    if altitude > not_dark {
+      altitude <= altitudes[result] and (minute >= result or altitude < altitudes[result])
+    }
+  }
+
+  var best: Minute = midnight, highest = not_dark
+  for minute, altitude in altitudes {
+    invariant if highest == not_dark {
+      best == 720
+    } else {
+      best < minute and highest == altitudes[best]
+    }
+
+    invariant every past in 0..minute {
+      if altitudes[past] > not_dark {
+        altitudes[past] <= highest and (past >= best or altitudes[past] < highest)
+      }
+    }
+
+    if altitude > highest {
+      best = minute
+      highest = altitude
+    }
+  }
+
+  best
+}
+
+// It's dark, and the head is high enough.
+fn Site.is_visible(self, dark_altitude: F64) -> Bool { dark_altitude >= @lowest_deg }
 
 // At that minute it's dark, and the head is high enough.
 pub spec fn Site.can_see(self, planet: Vector, head: Vector, minute: Int) -> Bool {
