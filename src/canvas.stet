@@ -107,12 +107,12 @@ fn bell_curve(center: F64, radius: F64, size: Side) -> (Int, List<F64>) {
   )
 }
 
-// A blurred picture. Its rows are blurred already, and its columns are blurred as they're read, so
-// it needs no more memory than the sharp one did. The largest canvas takes 1.6 GB.
-pub type Blur { across: Canvas, reach: Int, curve: List<F64>, scale: F64 }
+// A picture that's blurred along its rows, but not yet down its columns. Those are blurred as it's
+// added to another canvas, so a blur needs no second copy of it. The largest canvas takes 1.6 GB.
+pub type HalfBlurred { canvas: Canvas, reach: Int, curve: List<F64>, scale: F64 }
 
-// Spreads each pixel's light over a bell curve.
-pub fn Canvas.blurred(take self, radius: F64) -> Blur {
+// Spreads each pixel's light along its row, over a bell curve.
+pub fn Canvas.blur_rows(take self, radius: F64) -> HalfBlurred {
   require radius > 0.0
 
   reach = (3.0 * radius).ceil().to_int_clamped(0, max(@width, @height))
@@ -131,25 +131,28 @@ pub fn Canvas.blurred(take self, radius: F64) -> Blur {
     }
   })
 
-  Blur { across: self, reach, curve, scale }
+  HalfBlurred { canvas: self, reach, curve, scale }
 }
 
-fn Blur.row(self, y: Int) -> List<Light> {
-  var totals = List.filled(@across.width, black)
-  for from in max(y - @reach, 0)..min(y + @reach + 1, @across.height) {
+// Blurs the columns for just row `y`, and adds that finished row to `sums`.
+fn HalfBlurred.add_finished_row(self, y: Int, edit sums: [Light]) {
+  var totals = List.filled(@canvas.width, black)
+  for from in max(y - @reach, 0)..min(y + @reach + 1, @canvas.height) {
     weight = @curve[from - y + @reach]
-    for x in 0..totals.size { totals[x] += @across.at(x, from) * weight }
+    for x in 0..totals.size { totals[x] += @canvas.at(x, from) * weight }
   }
 
-  totals.map(total => total * @scale)
+  for x in 0..totals.size { sums[x] += totals[x] * @scale }
 }
 
-// Adds two blurred pictures that are this one's size.
-pub fn Canvas.add_blurs(edit self, first: Blur, second: Blur) {
+// Finishes blurring some pictures that are this one's size, and adds their sum to it. Adding them
+// one at a time would round differently, and could change a pixel.
+pub fn Canvas.add_fully_blurred(edit self, layers: [HalfBlurred]) {
   width = @width
   @pixels.parallel_chunks(width, (start, edit row) => {
-    (first_row, second_row) = (first.row(start / width), second.row(start / width))
-    for x in 0..row.size { row[x] += first_row[x] + second_row[x] }
+    var sums = List.filled(width, black)
+    for layer in layers { layer.add_finished_row(start / width, edit sums) }
+    for x in 0..row.size { row[x] += sums[x] }
   })
 }
 

@@ -25,7 +25,7 @@ test "what's drawn outside the picture doesn't wrap into it" {
 test "a blur keeps a dot's light, and gives it the shape of a glow" {
   var dot = Canvas(31, 21), blurred = Canvas(31, 21), glow = Canvas(31, 21)
   dot.add(15, 10, red)
-  blurred.add_blurs(dot.blurred(2.0), Canvas(31, 21).blurred(1.0))
+  blurred.add_fully_blurred([dot.blur_rows(2.0)])
   glow.glow(xy(15.0, 10.0), 2.0, blurred.at(15, 10))
   expect blurred.total_red().is_near(1.0, 1e-12)
   expect blurred.at(12, 11).x.is_near(glow.at(12, 11).x, 1e-12)

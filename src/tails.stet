@@ -43,9 +43,7 @@ fn paint_dust(edit canvas: Canvas, camera: Camera, snapshot: Snapshot) {
     sharp.dot(spot.at, light * (1.0 - haziness))
   }
 
-  haze = soft.blurred(3.5 * unit)
-  grains = sharp.blurred(0.7 * unit)
-  canvas.add_blurs(haze, grains)
+  canvas.add_fully_blurred([soft.blur_rows(3.5 * unit), sharp.blur_rows(0.7 * unit)])
 }
 
 // The gas is a row of glows that widen and fade toward the tip, with knots that stream outward.
