@@ -13,7 +13,7 @@ fn Screen.short_side(self) -> F64 { F64(min(@width, @height)) }
 fn Screen.middle(self) -> Point { xy(F64(@width - 1), F64(@height - 1)) * 0.5 }
 
 // A map's scale is in pixels per AU. The others' is in pixels per radian, at the center.
-type Lens = map | fisheye | dome(Horizon)
+type Lens = map | stereographic | dome(Horizon)
 
 pub type Camera {
   pub readonly screen: Screen,
@@ -41,7 +41,7 @@ pub fn Camera.above(screen: Screen, center: Vector, span: F64) -> Camera {
 pub fn Camera.sky(screen: Screen, eye: Vector, forward: Vector, field: F64) -> Camera {
   scale = screen.short_side() / (4.0 * (field.to_radians() / 4.0).tan())
   right = forward.cross(north).normalize() else along_x  // At a pole, any way can be up.
-  Camera { screen, scale, lens: :fisheye, eye, forward, right }
+  Camera { screen, scale, lens: :stereographic, eye, forward, right }
 }
 
 // Looks straight up, with north at the top and east at the left. Distance from the center is
@@ -60,7 +60,7 @@ pub fn Camera.project(self, point: Vector) -> Spot? {
   offset = point - @eye
   match @lens {
     :map => Spot { at: @pixel(offset * @scale), pixels_per_au: @scale }
-    :fisheye => {
+    :stereographic => {
       direction = try offset.normalize()
       ahead = 1.0 + direction.dot(@forward)
       if ahead < 1e-6 { return none }
@@ -80,21 +80,14 @@ pub fn Camera.project(self, point: Vector) -> Spot? {
   }
 }
 
-// Returns the unit vector along which the camera sees a pixel.
-pub fn Camera.ray(self, pixel: Point) -> Vector {
-  match @lens {
-    :map => @forward
-    :fisheye => {
-      flat = (pixel - @screen.middle()) * (0.5 / @scale)
-      sideways = (@right * flat.x + @forward.cross(@right) * flat.y) * 2.0
-      (sideways + @forward * (1.0 - flat.length_squared())) * (1.0 / (1.0 + flat.length_squared()))
-    }
-    :dome(_) => {
-      flat = (pixel - @screen.middle()) * (1.0 / @scale)
-      sideways = (@right * flat.x + @forward.cross(@right) * flat.y).normalize_or_zero()
-      sideways * flat.length().sin() + @forward * flat.length().cos()
-    }
-  }
+// Returns the unit vector along which a sky camera sees a pixel. No other view is painted pixel by
+// pixel, so no other lens has this.
+pub fn Camera.sky_ray(self, pixel: Point) -> Vector {
+  require @lens is :stereographic
+
+  flat = (pixel - @screen.middle()) * (0.5 / @scale)
+  sideways = (@right * flat.x + @forward.cross(@right) * flat.y) * 2.0
+  (sideways + @forward * (1.0 - flat.length_squared())) * (1.0 / (1.0 + flat.length_squared()))
 }
 
 fn Camera.pixel(self, offset: Vector) -> Point {

@@ -26,7 +26,7 @@ test "a camera can look straight at a pole" {
 
 test "what lies along a pixel's ray is shown at that pixel" (x: u8, y: u8) {
   camera = Camera.sky(screen, north, xyz(0.0, -0.6, 0.8), 120.0)
-  expect camera.shows(north + camera.ray(xy(F64(x), F64(y))), F64(x), F64(y))
+  expect camera.shows(north + camera.sky_ray(xy(F64(x), F64(y))), F64(x), F64(y))
 }
 
 test "in the sky, what's twice as far away looks half as large" {
@@ -54,11 +54,19 @@ test "a dome has a place for what's on the horizon, and none for what's below" {
   expect dome.project(each(along_x, xyz(1.0, 1.0, -0.001))) is none
 }
 
+// Returns the direction that `dome` should show this many pixels right of its center, and below it.
+fn dome_ray(from_center: Point) -> Vector {
+  from_zenith = from_center.length().to_radians()
+  level = xyz(-from_center.x, -from_center.y, 0.0).normalize_or_zero()
+  level * from_zenith.sin() + xyz(0.0, 0.0, from_zenith.cos())
+}
+
 test "on a dome, what lies along a pixel's ray is shown there if that's inside the circle" (
   x: u8,
   y: u8,
 ) {
   pixel = xy(F64(x), F64(y))
-  is_inside = (pixel - xy(89.5, 89.5)).length() < 90.0
-  expect dome.shows(along_x + dome.ray(pixel), pixel.x, pixel.y) == is_inside
+  from_center = pixel - xy(89.5, 89.5)
+  is_inside = from_center.length() < 90.0
+  expect dome.shows(along_x + dome_ray(from_center), pixel.x, pixel.y) == is_inside
 }

@@ -76,7 +76,7 @@ fn aim(field: Degrees, screen: Screen, snapshot: Snapshot) -> Camera {
 fn paint_sunlight(edit canvas: Canvas, camera: Camera, eye: Vector, glare: Degrees) {
   unit_degrees = (camera.screen.unit() / camera.scale).to_degrees()
   canvas.wash((x, y) => {
-    from_sun = degrees_apart(eye, sun, eye + camera.ray(xy(F64(x), F64(y))))
+    from_sun = degrees_apart(eye, sun, eye + camera.sky_ray(xy(F64(x), F64(y))))
     disk = max(1.0 - from_sun / (11.0 * unit_degrees), 0.0).powi(3)
     twilight = if from_sun < glare { 1.0 - from_sun / glare } else { 0.0 }
     ring = max(1.0 - (from_sun - glare).abs() / unit_degrees, 0.0)

@@ -107,7 +107,7 @@ test "the field of view suits the best night, or the longest tail if there's non
 
   (glare, field) = each((5.0, 102.0), (15.0, 30.0), (60.0, 1.0), (180.0, 160.0))
   camera = aim(choose_field(nights, best_nights(nights, glare, 9)), screen, snapshot_on(1))
-  (top, bottom) = (camera.ray(xy(239.5, -0.5)), camera.ray(xy(239.5, 269.5)))
+  (top, bottom) = (camera.sky_ray(xy(239.5, -0.5)), camera.sky_ray(xy(239.5, 269.5)))
   expect degrees_apart(sun, top, bottom).is_near(field, 1e-9)
 }
 
@@ -116,7 +116,7 @@ test "the camera moves with the planet, and looks down the tail with the head st
   snapshot = snapshot_on(each(0, 40, 78, 120))
   camera = aim(field, screen, snapshot)
   middle = xy(239.5, 134.5)
-  forward = snapshot.planet + camera.ray(middle)
+  forward = snapshot.planet + camera.sky_ray(middle)
   expect camera.project(forward) is some(spot) and (spot.at - middle).length() < 1e-6
   expect camera.project(snapshot.comet()) is some(head) and (head.at - middle).length() < 135.0
   expect degrees_apart(snapshot.planet, forward, snapshot.gas.tip())
