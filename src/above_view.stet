@@ -43,7 +43,7 @@ pub fn draw(scene: Scene, screen: Screen, snapshot: Snapshot) -> Canvas {
 // would jolt.
 fn aim(screen: Screen, snapshot: Snapshot) -> Camera {
   var low = sun, high = sun
-  for point in [snapshot.planet, snapshot.comet(), snapshot.gas.tip()] {
+  for point in [snapshot.planet, snapshot.gas.head, snapshot.gas.tip()] {
     low = low.min(point)
     high = high.max(point)
   }

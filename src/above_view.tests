@@ -11,7 +11,7 @@ test "the sun, the planet and the comet are always in the picture" {
   snapshot = snapshot_on(each(0, 55, 120))
   camera = aim(screen, snapshot)
   canvas = draw(light_lantern(), screen, snapshot)
-  for body in [sun, snapshot.planet, snapshot.comet()] {
+  for body in [sun, snapshot.planet, snapshot.gas.head] {
     expect light_at(canvas, camera, body) is some(light) and light.y > 2.0
   }
 }

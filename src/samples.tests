@@ -58,7 +58,7 @@ pub fn light_at(canvas: Canvas, camera: Camera, point: Vector) -> Light? {
 
 // Counts the grains that fall outside the camera's picture. The gas tail must be inside it.
 pub fn grains_cut_off(camera: Camera, snapshot: Snapshot) -> Int {
-  expect is_shown(camera, snapshot.comet()) and is_shown(camera, snapshot.gas.tip())
+  expect is_shown(camera, snapshot.gas.head) and is_shown(camera, snapshot.gas.tip())
   snapshot.dust.count(speck => not is_shown(camera, speck.position))
 }
 
@@ -70,7 +70,7 @@ pub fn is_shown(camera: Camera, point: Vector) -> Bool {
 
 // `dustless` is the same picture as `whole`, drawn without the snapshot's dust.
 pub fn expect_tails(whole: Canvas, dustless: Canvas, camera: Camera, snapshot: Snapshot) {
-  head = snapshot.comet()
+  head = snapshot.gas.head
   outward = head.normalize_or_zero() * 0.1
   expect light_at(dustless, camera, head + outward) is some(gas) and gas.z > max(0.5, 5.0 * gas.x)
   expect light_at(dustless, camera, head - outward) is some(sky) and sky.z < 0.05

@@ -19,7 +19,7 @@ pub type Simulation {
 pub data Snapshot {
   time: Second,
   planet: Vector,
-  gas: GasTail,
+  gas: GasTail,  // It starts at the comet's head, which is `gas.head`.
   dust: List<Speck>,
 
   // The light of one day's fresh dust at 1 AU. Brightness is measured against this, so that
@@ -29,8 +29,6 @@ pub data Snapshot {
   // When and where to look, if the scene has a site.
   viewing: Viewing? = none,
 }
-
-pub fn Snapshot.comet(self) -> Vector { @gas.head }
 
 pub fn Simulation.new(scene: Scene, at: Minute? = none) -> Simulation {
   claim identical(result.scene, scene) and result.cloud.lifetime == scene.dust.lifetime()

@@ -66,7 +66,7 @@ fn aim(field: Degrees, screen: Screen, snapshot: Snapshot) -> Camera {
   eye = snapshot.planet
 
   // A comet that hits the planet has no direction, so then look down its gas tail.
-  head = (snapshot.comet() - eye).normalize() else eye.normalize_or_zero()
+  head = (snapshot.gas.head - eye).normalize() else eye.normalize_or_zero()
   wanted = ((snapshot.gas.tip() - eye).normalize_or_zero() - head) * 0.3
   lean = wanted.normalize_or_zero() * min(wanted.length(), (0.35 * field).to_radians().sin())
   Camera.sky(screen, eye, (head + lean).normalize_or_zero(), field)

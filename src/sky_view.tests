@@ -28,7 +28,7 @@ test "the comet's head is always in the picture" {
   snapshot = snapshot_on(each(0, 50, 78, 120))
   canvas = draw(outlook, field, light_lantern(), screen, snapshot)
   camera = aim(field, screen, snapshot)
-  expect light_at(canvas, camera, snapshot.comet()) is some(light) and light.y > 2.0
+  expect light_at(canvas, camera, snapshot.gas.head) is some(light) and light.y > 2.0
 }
 
 test "in the sky too, the gas tail leads straight away from the sun" {
@@ -118,7 +118,7 @@ test "the camera moves with the planet, and looks down the tail with the head st
   middle = xy(239.5, 134.5)
   forward = snapshot.planet + camera.sky_ray(middle)
   expect camera.project(forward) is some(spot) and (spot.at - middle).length() < 1e-6
-  expect camera.project(snapshot.comet()) is some(head) and (head.at - middle).length() < 135.0
+  expect camera.project(snapshot.gas.head) is some(head) and (head.at - middle).length() < 135.0
   expect degrees_apart(snapshot.planet, forward, snapshot.gas.tip())
     < Sight.of(snapshot, 0.0).gas_tail
 }
@@ -190,7 +190,7 @@ test "after a close pass by the sun, the head moves at most a twentieth of the w
   var simulation = Simulation(scene), heads = List<Point>()
   for night in 10..=30 {
     snapshot = simulation.advance(night * 86_400)
-    head = aim(field, screen, snapshot).project(snapshot.comet()) else panic("it's in view")
+    head = aim(field, screen, snapshot).project(snapshot.gas.head) else panic("it's in view")
     heads.push(head.at)
   }
 

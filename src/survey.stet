@@ -34,7 +34,7 @@ pub fn Survey.of(scene: Scene, glare: Degrees, at: Minute? = none) -> Survey {
   claim every index, night in result.nights { identical(night.sight, Sight.of.calls[index].result) }
 
   // From a site, a night that's in sight can be seen at its time.
-  claim every night in result.nights { has_true_time(scene, night) }
+  claim every night in result.nights { is_seen_unless_out_of_sight(scene, night) }
 
   // Its time is `at`, if there is one.
   claim if scene.site is not none and at is some(chosen) {
@@ -47,7 +47,7 @@ pub fn Survey.of(scene: Scene, glare: Degrees, at: Minute? = none) -> Survey {
 
   var simulation = Simulation(scene, at), nights = List<Night>()
   for number in 1..=scene.nights {
-    invariant every past in nights { has_true_time(scene, past) }
+    invariant every past in nights { is_seen_unless_out_of_sight(scene, past) }
 
     snapshot = simulation.advance(number * seconds_per_day)
     night = Night { number, sight: Sight.of(snapshot, glare) }
@@ -62,7 +62,8 @@ pub fn Survey.of(scene: Scene, glare: Degrees, at: Minute? = none) -> Survey {
   Survey { nights, released: cloud.released, tracked: cloud.grains.size, retired: cloud.retired }
 }
 
-pub spec fn has_true_time(scene: Scene, night: Night) -> Bool {
+// A night that can't be seen at its time is marked as out of sight.
+pub spec fn is_seen_unless_out_of_sight(scene: Scene, night: Night) -> Bool {
   if night.sight.viewing?.is_in_sight != false { is_seen_at_its_time(scene, night) }
 }
 
@@ -82,9 +83,9 @@ pub fn Sight.of(snapshot: Snapshot, glare: Degrees) -> Sight {
   claim identical(result.viewing, snapshot.viewing)
 
   Sight {
-    to_sun: degrees_apart(snapshot.planet, snapshot.comet(), sun),
+    to_sun: degrees_apart(snapshot.planet, snapshot.gas.head, sun),
     dust_tail: to_billionths(dust_tail_degrees(snapshot, glare)),
-    gas_tail: to_billionths(degrees_apart(snapshot.planet, snapshot.comet(), snapshot.gas.tip())),
+    gas_tail: to_billionths(degrees_apart(snapshot.planet, snapshot.gas.head, snapshot.gas.tip())),
     viewing: snapshot.viewing,
   }
 }
@@ -100,7 +101,7 @@ const fewest_visible_grains = 8
 
 // Dust thins out and has no tip, so the tail ends where all the dust beyond is too faint to see.
 fn dust_tail_degrees(snapshot: Snapshot, glare: Degrees) -> Degrees {
-  head = snapshot.comet()
+  head = snapshot.gas.head
   var specks = parallel.map(snapshot.dust, speck => {
     (degrees_apart(snapshot.planet, head, speck.position), seen_brightness(speck, snapshot, glare))
   })
@@ -133,5 +134,5 @@ fn seen_brightness(speck: Speck, snapshot: Snapshot, glare: Degrees) -> F64 {
     return 0.0
   }
 
-  speck.light / (speck.position - snapshot.comet()).length_squared()
+  speck.light / (speck.position - snapshot.gas.head).length_squared()
 }

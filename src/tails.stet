@@ -15,14 +15,14 @@ pub fn paint_comet(edit canvas: Canvas, camera: Camera, snapshot: Snapshot) {
   paint_dust(edit canvas, camera, snapshot)
   paint_gas(edit canvas, camera, snapshot)
 
-  head = camera.project(snapshot.comet()) else return
+  head = camera.project(snapshot.gas.head) else return
   unit = camera.screen.unit()
   canvas.glow(head.at, 4.5 * unit, rgb(0.25, 0.8, 0.55) * activity(snapshot))
   canvas.glow(head.at, 1.3 * unit, rgb(6.0, 6.0, 6.0))
 }
 
 // How strongly the gas shines, from 1 at the sun toward 0 far from it.
-fn activity(snapshot: Snapshot) -> F64 { 1.0 / (1.0 + snapshot.comet().length_squared()) }
+fn activity(snapshot: Snapshot) -> F64 { 1.0 / (1.0 + snapshot.gas.head.length_squared()) }
 
 fn dust_color(radius_microns: F64) -> Light {
   fine_dust.mix(coarse_dust, (radius_microns.log10() / 1.5).clamp(0.0, 1.0))
@@ -37,7 +37,7 @@ fn paint_dust(edit canvas: Canvas, camera: Camera, snapshot: Snapshot) {
     spot = camera.project(speck.position) else continue
     brightness = dust_exposure * speck.light / snapshot.daily_light * spot.pixels_per_au.powi(2)
     light = dust_color(speck.radius_microns) * brightness
-    from_head = (speck.position - snapshot.comet()).length() * spot.pixels_per_au
+    from_head = (speck.position - snapshot.gas.head).length() * spot.pixels_per_au
     haziness = min((from_head / (90.0 * unit)).powi(2), 0.55)
     soft.dot(spot.at, light * haziness)
     sharp.dot(spot.at, light * (1.0 - haziness))
