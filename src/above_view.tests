@@ -62,6 +62,8 @@ test "after a close pass by the sun, the width changes by at most a tenth each n
 }
 
 test "on the examples' ten best nights, hardly a grain is outside the picture" {
+  // Each limit is the count of grains that this view cut off on that night when its camera still
+  // followed the dust. They're measured and not derived, and keep those nights from showing less.
   (scene, first_night, most_cut_off) = each(
     (light_lantern(), 68, [0, 0, 0, 0, 0, 0, 0, 0, 0, 0]),
     (light_neowise(), 86, [12, 12, 12, 14, 14, 11, 10, 7, 5, 4]),
@@ -70,7 +72,9 @@ test "on the examples' ten best nights, hardly a grain is outside the picture" {
   var simulation = Simulation(scene)
   for index, most in most_cut_off {
     snapshot = simulation.advance((first_night + index) * 86_400)
-    expect grains_cut_off(aim(half_size, snapshot), snapshot) <= most
+    camera = aim(half_size, snapshot)
+    expect is_shown(camera, snapshot.gas.head) and is_shown(camera, snapshot.gas.tip())
+    expect grains_cut_off(camera, snapshot) <= most
   }
 }
 

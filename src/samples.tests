@@ -2,6 +2,7 @@
 import json
 import ./camera { Camera }
 import ./canvas { Canvas, Light }
+import ./cloud { Speck }
 import ./geometry { Vector }
 import ./nucleus { Dust, Outburst }
 import ./orbit { Orbit }
@@ -56,9 +57,8 @@ pub fn light_at(canvas: Canvas, camera: Camera, point: Vector) -> Light? {
   )
 }
 
-// Counts the grains that fall outside the camera's picture. The gas tail must be inside it.
+// Counts the grains that fall outside the camera's picture.
 pub fn grains_cut_off(camera: Camera, snapshot: Snapshot) -> Int {
-  expect is_shown(camera, snapshot.gas.head) and is_shown(camera, snapshot.gas.tip())
   snapshot.dust.count(speck => not is_shown(camera, speck.position))
 }
 
@@ -76,7 +76,12 @@ pub fn expect_tails(whole: Canvas, dustless: Canvas, camera: Camera, snapshot: S
   expect light_at(dustless, camera, head - outward) is some(sky) and sky.z < 0.05
 
   // The youngest grains are close enough to the head to be in the picture.
-  for speck in snapshot.dust.last_items(300) {
+  expect_dust(whole, dustless, camera, snapshot.dust.last_items(300))
+}
+
+// Each of these grains must make `whole` brighter than `dustless` at its own pixel.
+pub fn expect_dust(whole: Canvas, dustless: Canvas, camera: Camera, dust: [Speck]) {
+  for speck in dust {
     expect light_at(whole, camera, speck.position) is some(lit)
       and light_at(dustless, camera, speck.position) is some(unlit)
       and lit.x > unlit.x + 0.01

@@ -80,7 +80,7 @@ type FewDays = F64 where 0.0 <= it <= 12.0
 type FewHours = Int where 0 <= it <= 200
 type NearSun = F64 where 0.3 <= it <= 2.0
 
-test "a comet has as much dust, and is framed alike, however late the show opens" (
+test "a comet has as much dust, and the same gas tail, however late the show opens" (
   orbit: Orbit,
   perihelion_au: NearSun,
   lifetime_days: FewDays,

@@ -6,7 +6,8 @@ import ./outlook { plain_outlook }
 import ./pictures { Picture }
 import ./ranking { best_nights }
 import ./samples {
-  expect_tails, grains_cut_off, light_at, light_lantern, light_neowise, snapshot_on, sungrazer,
+  expect_dust, expect_tails, grains_cut_off, is_shown, light_at, light_lantern, light_neowise,
+  snapshot_on, sungrazer,
 }
 import ./simulation { Simulation }
 import ./site { Site }
@@ -90,11 +91,7 @@ test "dust in the glare is still drawn" {
   whole = draw(outlook, field, light_lantern(), screen, snapshot)
   dustless = draw(outlook, field, light_lantern(), screen, Snapshot { ..snapshot, dust: [] })
   expect snapshot.dust.size > 100
-  for speck in snapshot.dust.last_items(100) {
-    expect light_at(whole, camera, speck.position) is some(lit)
-      and light_at(dustless, camera, speck.position) is some(unlit)
-      and lit.x > unlit.x + 0.01
-  }
+  expect_dust(whole, dustless, camera, snapshot.dust.last_items(100))
 }
 
 test "the field of view suits the best night, or the longest tail if there's none" {
@@ -200,6 +197,8 @@ test "after a close pass by the sun, the head moves at most a twentieth of the w
 }
 
 test "on the examples' ten best nights, most of the dust is in the picture" {
+  // Each limit is the count of grains that this view cut off on that night when its camera still
+  // followed the dust. They're measured and not derived, and keep those nights from showing less.
   (scene, first_night, most_cut_off) = each(
     (light_lantern(), 68, [17, 26, 40, 44, 47, 50, 55, 55, 77, 102]),
     (light_neowise(), 86, [1, 11, 30, 116, 230, 315, 389, 440, 483, 499]),
@@ -209,6 +208,8 @@ test "on the examples' ten best nights, most of the dust is in the picture" {
   var simulation = Simulation(scene)
   for index, most in most_cut_off {
     snapshot = simulation.advance((first_night + index) * 86_400)
-    expect grains_cut_off(aim(field, screen, snapshot), snapshot) <= most
+    camera = aim(field, screen, snapshot)
+    expect is_shown(camera, snapshot.gas.head) and is_shown(camera, snapshot.gas.tip())
+    expect grains_cut_off(camera, snapshot) <= most
   }
 }
