@@ -1,22 +1,6 @@
 #!/bin/sh
-# The longest show at a set time, with every night that can be seen then listed.
+# The longest show at a set time.
 set -eu
+. "$(dirname "$0")/longest_show.sh"
 
-cat > scene.json <<'END'
-{
-  "nights": 100000,
-  "comet": { "perihelion_au": 0.6, "eccentricity": 0.7, "inclination_deg": 50 },
-  "planet": { "perihelion_au": 1, "eccentricity": 0 },
-  "dust": { "smallest_microns": 1, "largest_microns": 1, "grains_per_day": 1, "lifetime_days": 1 },
-  "site": { "latitude_deg": 60, "lowest_deg": 20 }
-}
-END
-
-"$PROGRAM" scene.json --top 100000 --at 22:30 > report
-
-# Each night is listed, in the glare or out of sight, and those that are listed are high enough then.
-awk '
-  $1 ~ /^[0-9]+$/ { listed++; if ($6 != "22:30" || $7 + 0 < 20 || $9 < 1) bad = 1 }
-  / of 100000$/ { lost += $(NF - 2) }
-  END { exit bad || !listed || listed + lost != 100000 }
-' report
+list_longest_show '22:30' --at 22:30
