@@ -22,10 +22,9 @@
 - Two minutes or two nights that mirror each other tie, whatever the arithmetic's own errors.
 - A head that's straight overhead has azimuth 0. When the sun is straight over a pole it's equally
   high all day, and which way the sky faces at 12:00 is arbitrary.
-- The glare angle is measured from the sun's center to the comet's head, or to a grain. Either
-  is at that angle if it's within half a billionth of a degree of it.
+- The glare angle is measured from the sun's center to the comet's head, or to a grain, which has
+  the same margin at that angle as the head does.
 - Dust that's clear of the glare counts even if the glare lies between it and the head.
-- The longer of its two tails ranks a night.
 - Each doubling of the radius gets as many grains as any other. Small grains leave faster, in any
   direction, and all leave faster near the sun.
 - An outburst's day is rounded up to a whole second, which must still be before the last night.
@@ -52,6 +51,5 @@
 - A site's tilt doesn't turn the sky frame, whose north is still that of the view from above.
 - A dome's title that's too long for its corner has the night on a second line, and there a name of
   more than 26 characters is cut short.
-- A scene with an unknown field is refused.
 - `--at` with no site is refused after any mistake in the scene itself, and before the folder is
   looked at.
