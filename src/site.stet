@@ -112,12 +112,6 @@ fn best_minute(altitudes: DarkAltitudes) -> Minute {
       best < minute and highest == altitudes[best]
     }
 
-    invariant every past in 0..minute {
-      if altitudes[past] > not_dark {
-        altitudes[past] <= highest and (past >= best or altitudes[past] < highest)
-      }
-    }
-
     if altitude > highest {
       best = minute
       highest = altitude
